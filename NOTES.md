@@ -1,0 +1,23 @@
+# Notes
+
+## Open questions
+1. **May a link point to a file in its own optional theme?** The spec says that no link "points
+   into an optional theme". The safe reading is used: the plan never makes a link to a file in an
+   optional theme, not even from beside it. That costs some savings. A link that's there already and
+   stays inside its own optional theme is accepted, since it's installed along with its target.
+2. **What about an icon whose name isn't listed?** It could go without changing a listed answer,
+   but the list is more likely to be out of date. So a file that no listed lookup even tries is left
+   alone, and the preview names it. A file that lookups try but never reach is removed, and the
+   preview says so if its picture is then gone for good.
+3. **What about links that are already bad?** Nobody knows what picture a dangling link was meant
+   to show, so the command lists such links and refuses to plan until they're mended.
+
+## Rules that must always hold
+1. Every listed combination of name, theme, size and scale gives the same bytes after the whole
+   plan, whichever optional themes are installed. One that found nothing still finds nothing.
+2. A file is only removed if that's safe together with all the removals already chosen.
+3. No link dangles, loops or points into an optional theme.
+4. Only `apply` changes anything, and only the files that the preview names.
+5. If `apply` is killed, or the disk or the power fails, rules 1 and 3 still hold, and running it
+   again finishes the job.
+6. The reason that's given for a survivor is true.
