@@ -1,5 +1,6 @@
 // What the tests of several modules share.
 import ./config { Config }
+import ./tree { Node, Tree }
 
 pub const config_json = """
   \{
@@ -18,3 +19,19 @@ pub const config_json = """
   """
 
 pub fn three_themes() -> Config { config.parse(config_json) }
+
+// Builds a tree from lines such as "light/16/brush.png" and "dark/16 -> ../light/16". Each file has
+// 100 bytes.
+pub fn tree_of(lines: [Str]) -> Tree {
+  var nodes = Map<Text, Node>()
+  for line in lines {
+    (path, target) = line.cut_text(" -> ")
+    for at, byte in path.bytes {
+      if byte == '/' { nodes[path[..at]] = :folder }
+    }
+
+    nodes[path] = if target is some(text) { :link(text) } else { :file(100) }
+  }
+
+  Tree { nodes }
+}

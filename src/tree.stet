@@ -1,0 +1,95 @@
+// The icon folder as a plain value, and where its links lead. Paths are relative to the folder,
+// which is itself "".
+import ./config { Config }
+
+// Linux gives up on a path, and reports a loop, when it needs more links than this.
+const max_links_followed = 40
+
+pub type Node = folder | file(size: Size) | link(target: Text) | special
+
+// The paths in `nodes` are real ones, with no link on the way to their last part.
+pub data Tree { nodes: Map<Text, Node> }
+
+pub table LinkFault | description: Str {
+  dangles           | "dangles"
+  loops             | "loops"
+  leaves            | "leads out of the icon folder"
+  enters_optional   | "points into an optional theme"
+}
+
+// `visited` has every file, folder and link that the path depends on, in order.
+pub data Trail { end: Text, visited: List<Text> }
+
+pub data BadLink { path: Text, fault: LinkFault }
+
+// Resolves a path as the system would. Fails with the reason if it leads nowhere in the tree.
+pub fn Tree.follow(self, path: Str) -> Trail {
+  var here = "", visited = List<Text>(), links_followed = 0
+  var parts_left = parts_reversed(path)
+  while parts_left.pop() is some(part) {
+    if not @is_folder(here) { fail LinkFault.dangles }
+    if part == "" or part == "." { continue }
+    if part == ".." {
+      if here == "" { fail LinkFault.leaves }
+      here = copy parent(here)
+      continue
+    }
+
+    next = join(here, part)
+    node = @nodes.get(next) else fail LinkFault.dangles
+    visited.push(next)
+    if node is :link(target) {
+      links_followed += 1
+      if links_followed > max_links_followed { fail LinkFault.loops }
+      if target.starts_with("/") { fail LinkFault.leaves }
+      parts_left.append(parts_reversed(target))
+    } else {
+      here = next
+    }
+  }
+
+  Trail { end: here, visited }
+}
+
+fn parts_reversed(path: Str) -> List<Text> { path.split('/').map(part => "{part}").reversed() }
+
+pub fn Tree.is_folder(self, path: Str) -> Bool { path == "" or @nodes.get(path) is some(:folder) }
+
+pub fn Tree.links(self) -> List<Text> {
+  @nodes.filter_map((path, node) => if node is :link(_) { some(copy path) } else { none })
+}
+
+pub fn Tree.bad_links(self, config: Config) -> List<BadLink> {
+  @links().filter_map(path => @link_fault(config, path).map(fault => BadLink { path, fault }))
+}
+
+// A link may pass through no optional theme but the one that it's installed with.
+fn Tree.link_fault(self, config: Config, link: Str) -> LinkFault? {
+  trail = @follow(link) catch fault { return fault }
+  enters_optional = trail.visited.any(path => {
+    top_folder(path) != top_folder(link) and config.is_optional(top_folder(path))
+  })
+
+  if enters_optional { :enters_optional } else { none }
+}
+
+// Returns the text that a link at `from` has to hold to lead to `to`.
+pub fn relative_target(from: Str, to: Str) -> Text {
+  var folder = parent(from), climb = ""
+  while folder != "" {
+    if to.strip_prefix("{folder}/") is some(below) { return climb + below }
+    climb.add("../")
+    folder = parent(folder)
+  }
+
+  climb + to
+}
+
+pub fn join(folder: Str, name: Str) -> Text {
+  if folder == "" { name } else { "{folder}/{name}" }
+}
+
+pub fn parent(path: Str) -> Str { path[..path.find_last('/') else 0] }
+
+// For a path in a theme, this is the theme's name.
+pub fn top_folder(path: Str) -> Str { path.cut('/').0 }
