@@ -1,5 +1,6 @@
 // What the tests of several modules share.
 import ./config { Config }
+import ./survey { Gallery, Survey }
 import ./tree { Node, Tree }
 
 pub const config_json = """
@@ -34,4 +35,13 @@ pub fn tree_of(lines: [Str]) -> Tree {
   }
 
   Tree { nodes }
+}
+
+// Surveys lines such as "light/16/brush.png = red", where a word stands for the file's bytes.
+pub fn survey_of(config: Config, lines: [Str]) -> Survey {
+  var tree = tree_of(lines.map(line => line.cut_text(" = ").0)), gallery = Gallery.new()
+  for theme, _ in config.themes { tree.nodes[theme] = :folder }
+  survey.take_survey(config, tree, edit gallery, path => {
+    copy (lines.filter_map(line => line.strip_prefix("{path} = "))[0]).bytes
+  })
 }

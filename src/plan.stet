@@ -1,0 +1,107 @@
+// Decides what happens to each icon.
+import ./catalog { IconId }
+import ./pruning { Need, Pruning }
+import ./survey { Survey }
+import ./tree
+
+// Why an icon can't be removed.
+pub type Hold = needed(Need) | linked_from(path: Text)
+
+// A stand-in answers a lookup that the removed icon used to. There's none if no lookup reached it.
+pub type Fate = removed(stand_in: IconId?) | kept(Hold)
+
+// `steps` has the icons that change. The order matters: every lookup is right after each step, so
+// the work can stop anywhere, but a removal may only be safe because of an earlier one.
+pub data Plan { fates: List<Fate>, steps: List<IconId> }
+
+pub fn make(survey: Survey) -> Plan {
+  var remover = Remover.new(survey)
+  steps = remover.remove_all(ranked(survey))
+  Plan { fates: remover.fates(), steps }
+}
+
+// The lowest is the first to be given up, where there's a choice.
+data Worth { is_required: Bool, generality: Int, brevity: Int, plainness: Int, path: Text }
+Worth is Ordered
+
+// Puts the icons that others fall back on last: those in base themes, with short names, at scale 1.
+fn ranked(survey: Survey) -> List<IconId> {
+  config = survey.config
+  depths = config.themes.keys().map(theme => config.lineage(theme).size)
+  worths = survey.catalog.icons.map(icon => Worth {
+    is_required: not config.is_optional(tree.top_folder(icon.path)),
+    generality: -depths[icon.place.theme],
+    brevity: -icon.path[tree.parent(icon.path).size..].count("-"),
+    plainness: -config.folders[icon.place.folder].scale,
+    path: icon.path,
+  })
+
+  var ids = survey.ids()
+  ids.sort_with((a, b) => worths[a] < worths[b])
+  ids
+}
+
+type Remover {
+  pruning: Pruning,
+  ids: Map<Text, IconId>,
+  dependents: List<List<Text>>,  // for each icon, the links that lead to it or through it
+}
+
+fn Remover.new(survey: Survey) -> Remover {
+  ids = Map.of(survey.ids(), id => (copy survey.path(id), id))
+  var dependents = List.filled(ids.size, List<Text>())
+  for link in survey.tree.links() {
+    trail = survey.tree.follow(link) catch _ { panic("a survey has no bad links") }
+    for path in trail.visited {
+      if path != link and ids.get(path) is some(id) { dependents[id].push(link) }
+    }
+  }
+
+  Remover { pruning: Pruning.new(survey.catalog.searches, survey.pictures), ids, dependents }
+}
+
+// Returns a link that depends on the icon and hasn't been removed.
+fn Remover.dependent(self, id: IconId) -> Text? {
+  @dependents[id].first_where(
+    link => not (@ids.get(link) is some(own) and @pruning.is_removed[own])
+  )
+}
+
+// Removes icons until no more can go, and returns them in order. The next is always the first in
+// `ranked` that can go, so a run that picks up after an interruption reaches the same end.
+fn Remover.remove_all(edit self, ranked: [IconId]) -> List<IconId> {
+  var removed = List<IconId>()
+  var untried = Heap.of(List.filled_by(ranked.size, rank => rank), (a, b) => a < b)
+  var waiting_for = List.filled(ranked.size, List<Int>())
+  while untried.pop((a, b) => a < b) is some(rank) {
+    id = ranked[rank]
+    if @dependent(id) is some(link) {
+      if @ids.get(link) is some(blocker) { waiting_for[blocker].push(rank) }
+    } else if @pruning.remove_unless_needed(id) is some(need) {
+      // It may only be needed to hide that fallback, which may yet go itself.
+      if need.fallback is some(blocker) { waiting_for[blocker].push(rank) }
+    } else {
+      removed.push(id)
+      for freed in waiting_for[id] { untried.push(freed, (a, b) => a < b) }
+    }
+  }
+
+  removed
+}
+
+// Holds are worked out afresh, so that they describe the tree as the plan leaves it.
+fn Remover.fates(self) -> List<Fate> {
+  var stand_ins: List<IconId?> = List.filled(@ids.size, none)
+  for index, search in reverse @pruning.searches {
+    if search.first() is some(id) { stand_ins[id] = @pruning.answer(index) }
+  }
+
+  List.filled_by(@ids.size, id => {
+    if @pruning.is_removed[id] { :removed(stand_ins[id]) } else { :kept(@hold(u32(id))) }
+  })
+}
+
+fn Remover.hold(self, id: IconId) -> Hold {
+  if @pruning.need(id) is some(need) { return :needed(need) }
+  :linked_from(@dependent(id) else panic("an icon that nothing holds has been removed"))
+}

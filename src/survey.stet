@@ -1,0 +1,43 @@
+// All that's known about an icon folder at one moment.
+import ./catalog { Catalog, IconId }
+import ./config { Config }
+import ./pruning { Picture }
+import ./tree { Tree }
+
+// `pictures` has an entry for each of the catalog's icons.
+pub data Survey { config: Config, tree: Tree, catalog: Catalog, pictures: List<Picture> }
+
+// Numbers pictures by their whole contents, so that no hash has to be trusted.
+pub type Gallery { numbers: Map<List<u8>, Picture> = Map() }
+
+pub fn Gallery.new() -> Gallery { Gallery {} }
+
+pub fn take_survey<E>(
+  config: Config,
+  take tree: Tree,
+  edit gallery: Gallery,
+  read_file: fn(Str) -> List<u8> fails E,
+) -> Survey {
+  catalog = catalog.listed(config, tree)
+  pictures = catalog.icons.map(icon => {
+    next = gallery.numbers.size
+    gallery.numbers.get_or_insert(read_file(icon.file), next)
+  })
+
+  Survey { config, tree, catalog, pictures }
+}
+
+pub fn Survey.ids(self) -> List<IconId> { List.filled_by(@catalog.icons.size, id => u32(id)) }
+
+pub fn Survey.path(self, id: IconId) -> Str { @catalog.icons[id].path }
+
+pub fn Survey.is_link(self, id: IconId) -> Bool { @catalog.icons[id].file != @path(id) }
+
+// The bytes that the icon itself takes up, which for a link is the length of its target.
+pub fn Survey.size(self, id: IconId) -> Size {
+  match @tree.nodes.get(@path(id)) {
+    some(:file(size)) => size
+    some(:link(target)) => target.size
+    else => panic("an icon is a file or a link")
+  }
+}
