@@ -1,6 +1,7 @@
 // Decides what happens to each icon.
 import ./catalog { IconId }
-import ./pruning { Need, Pruning }
+import ./linking { Obstacle, Twin, Verdict }
+import ./pruning { Need, Picture, Pruning }
 import ./survey { Survey }
 import ./tree
 
@@ -8,16 +9,55 @@ import ./tree
 pub type Hold = needed(Need) | linked_from(path: Text)
 
 // A stand-in answers a lookup that the removed icon used to. There's none if no lookup reached it.
-pub type Fate = removed(stand_in: IconId?) | kept(Hold)
+pub type Fate = removed(stand_in: IconId?) | linked(Hold, target: IconId) | kept(Hold, Obstacle)
 
 // `steps` has the icons that change. The order matters: every lookup is right after each step, so
 // the work can stop anywhere, but a removal may only be safe because of an earlier one.
 pub data Plan { fates: List<Fate>, steps: List<IconId> }
 
 pub fn make(survey: Survey) -> Plan {
+  ranking = ranked(survey)
   var remover = Remover.new(survey)
-  steps = remover.remove_all(ranked(survey))
-  Plan { fates: remover.fates(), steps }
+  removals = remover.remove_all(ranking)
+
+  // A link has the same bytes as the file that it replaces, so it changes no lookup.
+  verdicts = link_verdicts(survey, remover, ranking)
+  stand_ins = remover.stand_ins()
+  fates: List<Fate> = survey.ids().map(id => match verdicts.get(id) {
+    none => :removed(stand_ins[id])
+    some(:link_to(target)) => :linked(remover.hold(id), target)
+    some(:keep(obstacle)) => :kept(remover.hold(id), obstacle)
+  })
+
+  links = ranking.filter(id => fates[id] is :linked(_, _))
+  Plan { fates, steps: removals + links }
+}
+
+// Returns a verdict for each icon that hasn't been removed.
+fn link_verdicts(survey: Survey, remover: Remover, ranking: [IconId]) -> Map<IconId, Verdict> {
+  var verdicts = Map<IconId, Verdict>(), groups = Map<Picture, List<Twin>>()
+  for _, id in reverse ranking {
+    if remover.pruning.is_removed[id] { continue }
+    if survey.is_link(id) {
+      verdicts[id] = :keep(:already_a_link)
+      continue
+    }
+
+    groups.get_or_insert(survey.pictures[id], []).push(Twin {
+      id,
+      path: survey.path(id),
+      size: survey.size(id),
+      is_optional: survey.is_optional(id),
+      dependent: remover.dependent(id),
+    })
+  }
+
+  for _, twins in groups {
+    target = linking.choose_target(twins)
+    for at, twin in twins { verdicts[twin.id] = linking.verdict(twins, target, at) }
+  }
+
+  verdicts
 }
 
 // The lowest is the first to be given up, where there's a choice.
@@ -28,12 +68,15 @@ Worth is Ordered
 fn ranked(survey: Survey) -> List<IconId> {
   config = survey.config
   depths = config.themes.keys().map(theme => config.lineage(theme).size)
-  worths = survey.catalog.icons.map(icon => Worth {
-    is_required: not config.is_optional(tree.top_folder(icon.path)),
-    generality: -depths[icon.place.theme],
-    brevity: -icon.path[tree.parent(icon.path).size..].count("-"),
-    plainness: -config.folders[icon.place.folder].scale,
-    path: icon.path,
+  worths = survey.ids().map(id => {
+    icon = survey.catalog.icons[id]
+    Worth {
+      is_required: not survey.is_optional(id),
+      generality: -depths[icon.place.theme],
+      brevity: -icon.path[tree.parent(icon.path).size..].count("-"),
+      plainness: -config.folders[icon.place.folder].scale,
+      path: icon.path,
+    }
   })
 
   var ids = survey.ids()
@@ -89,18 +132,17 @@ fn Remover.remove_all(edit self, ranked: [IconId]) -> List<IconId> {
   removed
 }
 
-// Holds are worked out afresh, so that they describe the tree as the plan leaves it.
-fn Remover.fates(self) -> List<Fate> {
+// Returns, for each icon, what now answers the first lookup that it used to.
+fn Remover.stand_ins(self) -> List<IconId?> {
   var stand_ins: List<IconId?> = List.filled(@ids.size, none)
   for index, search in reverse @pruning.searches {
     if search.first() is some(id) { stand_ins[id] = @pruning.answer(index) }
   }
 
-  List.filled_by(@ids.size, id => {
-    if @pruning.is_removed[id] { :removed(stand_ins[id]) } else { :kept(@hold(u32(id))) }
-  })
+  stand_ins
 }
 
+// This is worked out afresh, so that it describes the tree as the plan leaves it.
 fn Remover.hold(self, id: IconId) -> Hold {
   if @pruning.need(id) is some(need) { return :needed(need) }
   :linked_from(@dependent(id) else panic("an icon that nothing holds has been removed"))

@@ -6,7 +6,8 @@ fn steps(lines: [Str], config: Config = three_themes()) -> List<Text> {
   plan = make(survey)
   plan.steps.map(id => match plan.fates[id] {
     :removed(_) => "remove {survey.path(id)}"
-    :kept(_) => panic("a step changes its icon")
+    :linked(_, target) => "link {survey.path(id)} to {survey.path(target)}"
+    :kept(_, _) => panic("a step changes its icon")
   })
 }
 
@@ -65,4 +66,27 @@ test "a file in a linked folder stays if either of its places needs it" {
 
 test "a file that no lookup tries is left alone" {
   expect steps(["light/16/pen.png = a", "dark/16/pen.png = a", "dark/48/brush.png = a"]) == []
+}
+
+test "copies that have to stay become links to the base theme, after the removals" {
+  expect steps([
+    "light/16/brush.png = a",
+    "dark/16/brush.png = a",
+    "dark/32/brush.png = b",
+    "contrast/16/edit.png = a",
+    "contrast/32/edit.png = a",
+  ])
+    == [
+      "remove contrast/16/edit.png",
+      "link contrast/32/edit.png to light/16/brush.png",
+      "link dark/16/brush.png to light/16/brush.png",
+    ]
+}
+
+test "no link is made to a file that's removed, optional or a link" {
+  expect steps(["light/16/edit-copy.png = b", "light/16/edit.png = a", "dark/16/brush.png = a"])
+    == ["remove light/16/edit.png"]
+  expect steps(["contrast/16/edit.png = a", "contrast/16/brush.png = a"]) == []
+  expect steps(["contrast/16/edit.png = a", "dark/16/brush.png -> ../../art.png", "art.png = a"])
+    == []
 }

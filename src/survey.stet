@@ -2,7 +2,7 @@
 import ./catalog { Catalog, IconId }
 import ./config { Config }
 import ./pruning { Picture }
-import ./tree { Tree }
+import ./tree { Tree, top_folder }
 
 // `pictures` has an entry for each of the catalog's icons.
 pub data Survey { config: Config, tree: Tree, catalog: Catalog, pictures: List<Picture> }
@@ -32,6 +32,8 @@ pub fn Survey.ids(self) -> List<IconId> { List.filled_by(@catalog.icons.size, id
 pub fn Survey.path(self, id: IconId) -> Str { @catalog.icons[id].path }
 
 pub fn Survey.is_link(self, id: IconId) -> Bool { @catalog.icons[id].file != @path(id) }
+
+pub fn Survey.is_optional(self, id: IconId) -> Bool { @config.is_optional(top_folder(@path(id))) }
 
 // The bytes that the icon itself takes up, which for a link is the length of its target.
 pub fn Survey.size(self, id: IconId) -> Size {
