@@ -41,7 +41,7 @@ pub fn tree_of(lines: [Str]) -> Tree {
 pub fn survey_of(config: Config, lines: [Str]) -> Survey {
   var tree = tree_of(lines.map(line => line.cut_text(" = ").0)), gallery = Gallery.new()
   for theme, _ in config.themes { tree.nodes[theme] = :folder }
-  survey.take_survey(config, tree, edit gallery, path => {
-    copy (lines.filter_map(line => line.strip_prefix("{path} = "))[0]).bytes
+  survey.take_survey(config, tree, path => {
+    gallery.number(lines.filter_map(line => line.strip_prefix("{path} = "))[0].bytes)
   })
 }

@@ -15,6 +15,18 @@ pub type Fate = removed(stand_in: IconId?) | linked(Hold, target: IconId) | kept
 // the work can stop anywhere, but a removal may only be safe because of an earlier one.
 pub data Plan { fates: List<Fate>, steps: List<IconId> }
 
+// A step as the disk sees it. A link replaces the file at `path`.
+pub type Change = remove(path: Text) | link(path: Text, target: Text)
+
+pub fn Plan.changes(self, survey: Survey) -> List<Change> {
+  @steps.map(id => match @fates[id] {
+    :removed(_) => :remove(survey.path(id))
+    :linked(_, target) =>
+      :link(survey.path(id), tree.relative_target(survey.path(id), survey.path(target)))
+    :kept(_, _) => panic("a step changes its icon")
+  })
+}
+
 pub fn make(survey: Survey) -> Plan {
   ranking = ranked(survey)
   var remover = Remover.new(survey)

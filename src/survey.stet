@@ -12,19 +12,24 @@ pub type Gallery { numbers: Map<List<u8>, Picture> = Map() }
 
 pub fn Gallery.new() -> Gallery { Gallery {} }
 
+pub fn Gallery.number(edit self, take contents: List<u8>) -> Picture {
+  next = @numbers.size
+  @numbers.get_or_insert(contents, next)
+}
+
 pub fn take_survey<E>(
   config: Config,
   take tree: Tree,
-  edit gallery: Gallery,
-  read_file: fn(Str) -> List<u8> fails E,
+  picture_in: fn(Str) -> Picture fails E,
 ) -> Survey {
   catalog = catalog.listed(config, tree)
-  pictures = catalog.icons.map(icon => {
-    next = gallery.numbers.size
-    gallery.numbers.get_or_insert(read_file(icon.file), next)
-  })
-
+  pictures = catalog.icons.map(icon => picture_in(icon.file))
   Survey { config, tree, catalog, pictures }
+}
+
+// Returns the picture that a lookup gives, or none if it finds nothing.
+pub fn Survey.answer(self, search: Size) -> Picture? {
+  @catalog.searches[search].first().map(id => @pictures[id])
 }
 
 pub fn Survey.ids(self) -> List<IconId> { List.filled_by(@catalog.icons.size, id => u32(id)) }
