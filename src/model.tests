@@ -1,0 +1,193 @@
+// A slow and plain model of the paint program, and random icon folders to try it on. It takes the
+// configuration's types from the code, but calls none of it.
+import random
+import ./config { Config, Fallback, Folder, Nearby, Theme }
+
+// A file's contents are a word, and a link's are its target. Folders are implied.
+pub data World { config: Config, files: Map<Text, Text>, links: Map<Text, Text> }
+
+pub data Query { name: Text, theme: Text, size: Int, scale: Int, missing: List<Text> }
+
+// Returns the file that a path leads to, or none if it dangles, loops or needs a missing theme.
+pub fn World.open(self, path: Str, missing: [Text], hops: Int = 0) -> Text? {
+  var done = List<Text>()
+  parts = path.split('/').list()
+  for at, part in parts {
+    if part == ".." {
+      _ = try done.pop()
+      continue
+    }
+
+    if hops > 40 or (done.is_empty() and missing.has(part)) { return none }
+    if @links.get((done + [copy part]).join("/")) is some(target) {
+      rest = parts[at + 1..].map(later => "{later}")
+      return @open((done + [target] + rest).join("/"), missing, hops + 1)
+    }
+
+    done.push(part)
+  }
+
+  if @files.has(done.join("/")) { done.join("/") } else { none }
+}
+
+pub fn World.show(self, paths: [Text], missing: [Text]) -> Text? {
+  for path in paths {
+    if @open(path, missing) is some(file) { return @files.get(file) }
+  }
+
+  none
+}
+
+// Every listed combination, with every set of the other optional themes missing.
+pub fn queries(config: Config) -> List<Query> {
+  var all = List<Query>()
+  for theme, _ in config.themes {
+    var sets: List<List<Text>> = [[]]
+    for other, about in config.themes {
+      if about.optional and other != theme { sets += sets.map(set => set + [other]) }
+    }
+
+    for missing in sets {
+      for name in config.names {
+        for size in config.sizes {
+          for scale in config.scales { all.push(Query { name, theme, size, scale, missing }) }
+        }
+      }
+    }
+  }
+
+  all
+}
+
+// Every path that the program would try, in order, whether or not it exists.
+pub fn paths_tried(config: Config, query: Query) -> List<Text> {
+  words = query.name.split('-').list()
+  var tries: List<(Text, Text, List<Folder>)> = [
+    (
+      query.theme,
+      query.name,
+      config.folders.filter(folder => { folder.size == query.size and folder.scale == query.scale })
+        + config.folders.filter(folder => folder.size is none),
+    ),
+  ]
+
+  // The last fallback is the outermost loop.
+  for fallback in config.order.reversed() {
+    tries = tries.flat_map(((theme, name, folders)) => match fallback {
+      :theme => ancestry(config, theme).map(other => (other, name, folders))
+      :name => List.filled_by(words.size, n => (theme, words[..words.size - n].join("-"), folders))
+      :size => [(theme, name, folders)] + nearby(config, query).map(near => (theme, name, [near]))
+    })
+  }
+
+  tries.flat_map(((theme, name, folders)) => folders.flat_map(folder => {
+    config.extensions.map(extension => "{theme}/{folder.path}/{name}.{extension}")
+  }))
+}
+
+// An ancestor may be repeated, which changes nothing if the search is the same each time.
+fn ancestry(config: Config, theme: Str) -> List<Text> {
+  parents = (config.themes.get(theme) else panic("no such theme")).parents
+  [copy theme] + parents.flat_map(parent => ancestry(config, parent))
+}
+
+fn nearby(config: Config, query: Query) -> List<Folder> {
+  wanted = query.size * query.scale
+  var above = List<Folder>(), below = List<Folder>(), both = List<Folder>()
+  for distance in 0..=(config.max_distance else 64) {
+    for pixels in Set.of([wanted + distance, wanted - distance]) {
+      for scale in [query.scale, 3 - query.scale] {
+        for folder in config.folders {
+          if folder.size is some(size) and folder.scale == scale and size * scale == pixels {
+            if size == query.size and scale == query.scale { continue }
+            both.push(folder)
+            if pixels >= wanted { above.push(folder) }
+            if pixels <= wanted { below.push(folder) }
+          }
+        }
+      }
+    }
+  }
+
+  match config.nearby {
+    :closest => both
+    :larger => above + below
+    :smaller => below + above
+  }
+}
+
+// With so few names and pictures, copies often cover for each other or hide one another.
+pub fn random_world(seed: u64) -> World {
+  var rng = random.new(seed)
+  config = random_config(edit rng)
+  var world = World { config, files: Map(), links: Map() }
+  one_in = 2 + rng.below(8)
+  pictures = 1 + rng.below(4)
+  for theme, _ in config.themes {
+    for folder in config.folders {
+      if folder.path == "16@2" and rng.below(4) == 0 {
+        world.files["{theme}/32/unlisted.png"] = "0"
+        world.links["{theme}/16@2"] = "32"
+        continue
+      }
+
+      for name in ["a.png", "a.svg", "a-b.png", "a-b-c.png", "z.png"] {
+        if rng.below(one_in) != 0 { continue }
+        path = "{theme}/{folder.path}/{name}"
+        if rng.below(6) == 0 and random_target(world, edit rng) is some(target) {
+          world.links[path] = "../../{target}"
+        } else {
+          world.files[path] = "{rng.below(pictures)}"
+        }
+      }
+    }
+  }
+
+  if rng.below(3) == 0 and random_target(world, edit rng) is some(target) {
+    world.links["logo.png"] = target
+  }
+
+  world
+}
+
+// A file or a link to one, outside the optional themes.
+fn random_target(world: World, edit rng: random.Rng) -> Text? {
+  optional = optional_themes(world.config)
+  rng.choice((world.files.keys() + world.links.keys()).filter(path => {
+    world.open(path, optional) is not none
+  }))
+}
+
+pub fn optional_themes(config: Config) -> List<Text> {
+  config.themes.filter_map((name, theme) => if theme.optional { some(copy name) } else { none })
+}
+
+fn random_config(edit rng: random.Rng) -> Config {
+  var themes = Map<Text, Theme>()
+  for number in 0..1 + rng.below(5) {
+    var parents = themes.keys().filter(_ => rng.below(3) != 0)
+    rng.shuffle(edit parents)
+    themes["t{number}"] = Theme { parents, optional: rng.below(5) < 2 }
+  }
+
+  var order: List<Fallback> = [:size, :name, :theme]
+  rng.shuffle(edit order)
+  if rng.below(5) == 0 { order.truncate(rng.below(3)) }
+  Config {
+    themes,
+    names: if rng.below(2) == 0 { ["a-b-c", "z"] } else { ["a", "a-b"] },
+    sizes: if rng.below(2) == 0 { [16, 24] } else { [20] },
+    scales: if rng.below(2) == 0 { [1, 2] } else { [1] },
+    folders: [
+      Folder { path: "16", size: 16 },
+      Folder { path: "24", size: 24 },
+      Folder { path: "32", size: 32 },
+      Folder { path: "16@2", size: 16, scale: 2 },
+      Folder { path: "any", size: none },
+    ],
+    extensions: ["png", "svg"],
+    order,
+    nearby: Nearby.all[rng.below(3)],
+    max_distance: if rng.below(4) == 0 { 8 } else { none },
+  }
+}
