@@ -2,6 +2,8 @@
 import file_details
 import io
 import system
+import ./config { Config }
+import ./survey { Gallery, Survey }
 import ./tree { Node, Tree }
 
 // Lists everything but git's own files. Links outside the themes count too, since one of them may
@@ -18,4 +20,9 @@ pub fn scan(folder: io.Folder) -> Tree {
   }
 
   Tree { nodes }
+}
+
+// Only reads the files that some lookup tries.
+pub fn read_survey(folder: io.Folder, config: Config, edit gallery: Gallery) -> Survey {
+  survey.take_survey(config, scan(folder), path => gallery.number(folder.read(path)))
 }

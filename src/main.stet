@@ -4,10 +4,13 @@ import cli
 import io
 import printf
 import system
+import ./audit
 import ./catalog { Request }
 import ./config { Config, Measure }
 import ./disk
+import ./plan
 import ./report
+import ./survey { Gallery }
 
 // Removes or links redundant icons, without changing what any listed lookup shows.
 data Options {
@@ -16,6 +19,7 @@ data Options {
 }
 
 type Command =
+  | plan(icons: cli.File)                        // preview the changes and the savings
   | lookup(icons: cli.File, name: Text, Wanted)  // show the files that one lookup tries
 
 data Wanted {
@@ -34,6 +38,16 @@ fn read_config(folder: io.Folder, named: cli.File?) -> Config {
   config.parse(
     if named is some(file) { io.read(file.path()) } else { folder.read("iconslim.json") }
   )
+}
+
+fn preview(options: Options, icons: Path) {
+  folder = io.Folder.open_to_read(icons)
+  _lock = folder.lock(shared: true)
+  var gallery = Gallery.new()
+  survey = disk.read_survey(folder, read_config(folder, options.config), edit gallery)
+  plan = plan.make(survey)
+  _ = audit.approve(survey, plan.changes(survey))
+  print(report.preview(survey, plan) + report.totals(survey, plan, is_done: false))
 }
 
 fn look_up(options: Options, icons: Path, name: Str, wanted: Wanted) {
@@ -62,6 +76,7 @@ fn look_up(options: Options, icons: Path, name: Str, wanted: Wanted) {
 
 fn run(options: Options) {
   match options.command {
+    :plan(icons) => preview(options, icons.path())
     :lookup(icons, name, wanted) => look_up(options, icons.path(), name, wanted)
   }
 }
@@ -83,6 +98,8 @@ fn main() -> u8 {
       BadArgument(bad) => complain(2, [bad.message])
       config.Invalid(invalid) => complain(2, ["in the configuration, {invalid.message}"])
       catalog.Unusable(unusable) => complain(1, unusable.problems)
+      audit.ChangedAnswer(changed) =>
+        complain(1, ["the check failed: {report.describe(changed.lookup)} gives another picture"])
       io.Error(error) => complain(1, ["{error}"])
     }
   }

@@ -51,3 +51,31 @@ test "mistakes in the arguments and the configuration are reported" with scenari
       == refused(2, `in the configuration, "sizes" is empty`)
   })
 }
+
+test "plan previews the changes and the savings" with scenarios {
+  with_icons(() => {
+    draw("light/16/pen\u{1b}.png", "pen")
+    draw("light/32/edit.png", "old pencil")
+    expect run_command("plan icons") == printed([
+      "Changes:",
+      "  remove contrast/16/edit-copy.png: light/16/edit-copy.png stands in",
+      "  remove light/16/edit.png: no lookup reaches it",
+      "  remove light/32/edit.png: no lookup reaches it, and NO COPY of its picture stays",
+      "  link   dark/16/brush.png to light/16/brush.png",
+      "",
+      "Left alone, since no listed lookup tries them:",
+      "  light/16/pen\u{fffd}.png",
+      "",
+      "Checked 12 lookups, of which 0 found nothing. No answer changes.",
+      "Would remove 3 of 8 icons and link 1, saving 376 of 800 bytes (47%).",
+    ])
+  })
+}
+
+test "a configuration that matches no files changes nothing" with scenarios {
+  with_icons(() => {
+    write_file("icons/iconslim.json", config_json.replace("png", "svg"))
+    expect run_command("plan icons")
+      == printed(["Checked 12 lookups, of which 12 found nothing.", "There's nothing to slim."])
+  })
+}

@@ -1,5 +1,8 @@
 // Words the results for the user, as lines of text.
-import ./catalog { Catalog, Icon }
+import ./catalog { Catalog, Icon, IconId, Lookup }
+import ./plan { Plan }
+import ./survey { Survey }
+import ./tree
 
 // Shows the answer to a catalog's only lookup, and what's behind it.
 pub fn lookup(catalog: Catalog) -> List<Text> {
@@ -13,4 +16,83 @@ pub fn lookup(catalog: Catalog) -> List<Text> {
 
 fn path_and_file(icon: Icon) -> Text {
   if icon.file == icon.path { icon.path } else { "{icon.path} -> {icon.file}" }
+}
+
+pub fn describe(lookup: Lookup) -> Text {
+  request = lookup.request
+  without = if request.missing.is_empty() { "" } else { " without {request.missing.join(" or ")}" }
+  "{lookup.name} in {request.theme} at {request.size}@{request.scale}x{without}"
+}
+
+pub fn preview(survey: Survey, plan: Plan) -> List<Text> {
+  section("Changes:", steps(survey, plan))
+    + section("Left alone, since no listed lookup tries them:", untried(survey))
+}
+
+fn section(title: Str, lines: [Text]) -> List<Text> {
+  if lines.is_empty() { return [] }
+  [copy title] + lines.map(line => "  {line}") + [""]
+}
+
+fn steps(survey: Survey, plan: Plan) -> List<Text> {
+  staying = survey.ids().filter(id => plan.fates[id] is not :removed(_))
+  pictures_left = Set.of(staying.map(id => survey.pictures[id]))
+  plan.steps.map(id => {
+    is_last_copy = not survey.is_link(id) and not pictures_left.has(survey.pictures[id])
+    match plan.fates[id] {
+      :removed(some(stand_in)) => "remove {survey.path(id)}: {survey.path(stand_in)} stands in"
+      :removed(none) if is_last_copy =>
+        "remove {survey.path(id)}: no lookup reaches it, and NO COPY of its picture stays"
+      :removed(none) => "remove {survey.path(id)}: no lookup reaches it"
+      :linked(_, target) => "link   {survey.path(id)} to {survey.path(target)}"
+      :kept(_, _) => panic("a step changes its icon")
+    }
+  })
+}
+
+// Returns the files in the themes that look like icons, and may be missing from the configuration.
+fn untried(survey: Survey) -> List<Text> {
+  config = survey.config
+  tried = Set.of(survey.catalog.icons.flat_map(icon => [icon.path, icon.file]))
+  survey.tree.nodes.keys()
+    .filter(path => {
+      config.themes.has(tree.top_folder(path))
+        and config.extensions.any(extension => path.ends_with(".{extension}"))
+        and not tried.has(path)
+        and not survey.tree.is_folder(path)
+    })
+    .sorted()
+}
+
+fn bytes_saved(survey: Survey, plan: Plan, id: IconId) -> Int {
+  match plan.fates[id] {
+    :removed(_) => survey.size(id)
+    :linked(_, target) =>
+      survey.size(id) - tree.relative_target(survey.path(id), survey.path(target)).size
+    :kept(_, _) => 0
+  }
+}
+
+pub fn totals(survey: Survey, plan: Plan, is_done: Bool) -> List<Text> {
+  lookups = survey.catalog.searches.size
+  unanswered = survey.catalog.searches.count(search => search.is_empty())
+  checked =
+    "Checked {lookups.with_noun("lookup")}, of which {unanswered.with_commas()} found nothing."
+  if plan.steps.is_empty() { return [checked, "There's nothing to slim."] }
+
+  removed = plan.fates.count(fate => fate is :removed(_))
+  linked = (plan.steps.size - removed).with_commas()
+  icons = "{removed.with_commas()} of {plan.fates.size.with_noun("icon")}"
+  saved = plan.steps.sum(id => bytes_saved(survey, plan, id))
+  total = survey.ids().sum(id => survey.size(id))
+  percent = if total == 0 { 0 } else { saved * 100 / total }
+  saving = "saving {saved.with_commas()} of {total.with_noun("byte")} ({percent}%)"
+  [
+    "{checked} No answer changes.",
+    if is_done {
+      "Removed {icons} and linked {linked}, {saving}."
+    } else {
+      "Would remove {icons} and link {linked}, {saving}."
+    },
+  ]
 }
