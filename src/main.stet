@@ -8,9 +8,10 @@ import ./audit
 import ./catalog { Request }
 import ./config { Config, Measure }
 import ./disk
+import ./explain
 import ./plan
 import ./report
-import ./survey { Gallery }
+import ./survey { Gallery, Survey }
 
 // Removes or links redundant icons, without changing what any listed lookup shows.
 data Options {
@@ -19,8 +20,11 @@ data Options {
 }
 
 type Command =
-  | plan(icons: cli.File)                        // preview the changes and the savings
+  | plan(icons: cli.File)  // preview the changes and the savings
+  | why(icons: cli.File, files: Files)  // explain the fate of files, named as in light/16/pen.png
   | lookup(icons: cli.File, name: Text, Wanted)  // show the files that one lookup tries
+
+type Files = List<Text> where it.size > 0
 
 data Wanted {
   theme: Text,
@@ -40,14 +44,25 @@ fn read_config(folder: io.Folder, named: cli.File?) -> Config {
   )
 }
 
-fn preview(options: Options, icons: Path) {
+// The lock waits for any `apply` to finish.
+fn read_survey(options: Options, icons: Path) -> Survey {
   folder = io.Folder.open_to_read(icons)
   _lock = folder.lock(shared: true)
   var gallery = Gallery.new()
-  survey = disk.read_survey(folder, read_config(folder, options.config), edit gallery)
+  disk.read_survey(folder, read_config(folder, options.config), edit gallery)
+}
+
+fn preview(options: Options, icons: Path) {
+  survey = read_survey(options, icons)
   plan = plan.make(survey)
   _ = audit.approve(survey, plan.changes(survey))
   print(report.preview(survey, plan) + report.totals(survey, plan, is_done: false))
+}
+
+fn say_why(options: Options, icons: Path, files: [Text]) {
+  survey = read_survey(options, icons)
+  plan = plan.make(survey)
+  print(files.flat_map(path => explain.file(survey, plan, path)))
 }
 
 fn look_up(options: Options, icons: Path, name: Str, wanted: Wanted) {
@@ -77,6 +92,7 @@ fn look_up(options: Options, icons: Path, name: Str, wanted: Wanted) {
 fn run(options: Options) {
   match options.command {
     :plan(icons) => preview(options, icons.path())
+    :why(icons, files) => say_why(options, icons.path(), files)
     :lookup(icons, name, wanted) => look_up(options, icons.path(), name, wanted)
   }
 }
@@ -96,10 +112,11 @@ fn main() -> u8 {
   run(options) catch e {
     return match e {
       BadArgument(bad) => complain(2, [bad.message])
+      explain.NoSuchFile(missing) => complain(2, ["the icon folder has no file {missing.path}"])
       config.Invalid(invalid) => complain(2, ["in the configuration, {invalid.message}"])
       catalog.Unusable(unusable) => complain(1, unusable.problems)
       audit.ChangedAnswer(changed) =>
-        complain(1, ["the check failed: {report.describe(changed.lookup)} gives another picture"])
+        complain(1, ["the check failed: {explain.describe(changed.lookup)} gives another picture"])
       io.Error(error) => complain(1, ["{error}"])
     }
   }

@@ -79,3 +79,16 @@ test "a configuration that matches no files changes nothing" with scenarios {
       == printed(["Checked 12 lookups, of which 12 found nothing.", "There's nothing to slim."])
   })
 }
+
+test "why explains each file that's named" with scenarios {
+  with_icons(() => {
+    expect run_command("why icons dark/32/brush.png iconslim.json") == printed([
+      "dark/32/brush.png stays.",
+      "  If it went, brush in dark at 32@1x would find dark/16/brush.png, which is another picture.",
+      "  No other icon file that stays has the same bytes.",
+      "iconslim.json is left alone.",
+      "  No listed lookup tries it.",
+    ])
+    expect run_command("why icons pen.png") == refused(2, "the icon folder has no file pen.png")
+  })
+}

@@ -1,5 +1,6 @@
 // Words the results for the user, as lines of text.
-import ./catalog { Catalog, Icon, IconId, Lookup }
+import ./catalog { Catalog, Icon, IconId }
+import ./explain
 import ./plan { Plan }
 import ./survey { Survey }
 import ./tree
@@ -18,14 +19,9 @@ fn path_and_file(icon: Icon) -> Text {
   if icon.file == icon.path { icon.path } else { "{icon.path} -> {icon.file}" }
 }
 
-pub fn describe(lookup: Lookup) -> Text {
-  request = lookup.request
-  without = if request.missing.is_empty() { "" } else { " without {request.missing.join(" or ")}" }
-  "{lookup.name} in {request.theme} at {request.size}@{request.scale}x{without}"
-}
-
 pub fn preview(survey: Survey, plan: Plan) -> List<Text> {
   section("Changes:", steps(survey, plan))
+    + section("Surprising survivors:", explain.surprises(survey, plan))
     + section("Left alone, since no listed lookup tries them:", untried(survey))
 }
 

@@ -1,0 +1,91 @@
+// Says why each file meets its fate.
+import ./catalog { IconId, Lookup }
+import ./linking { Obstacle }
+import ./plan { Hold, Plan }
+import ./survey { Survey }
+import ./tree
+
+pub data NoSuchFile { path: Text }
+
+pub fn describe(lookup: Lookup) -> Text {
+  request = lookup.request
+  without = if request.missing.is_empty() { "" } else { " without {request.missing.join(" or ")}" }
+  "{lookup.name} in {request.theme} at {request.size}@{request.scale}x{without}"
+}
+
+// Explains the files that stay although they look redundant: those with a twin that they don't link
+// to, and those that no lookup needs.
+pub fn surprises(survey: Survey, plan: Plan) -> List<Text> {
+  var ids = survey.ids().filter(id => match plan.fates[id] {
+    :kept(:linked_from(_), _) => true
+    :kept(_, :all_optional(_) | :has_dependent(_, _) | :too_small(_)) => true
+    :kept(_, :already_a_link | :only_copy | :chosen_target) => false
+    :removed(_) | :linked(_, _) => false
+  })
+
+  ids.sort_by(id => survey.path(id))
+  ids.flat_map(id => icon(survey, plan, id))
+}
+
+// `path` is relative to the icon folder, and may pass through linked folders.
+pub fn file(survey: Survey, plan: Plan, path: Str) -> List<Text> {
+  (folder, name) = if path.cut_last('/') is (before, some(after)) {
+    (before, after)
+  } else {
+    ("", path)
+  }
+
+  trail = survey.tree.follow(folder) catch _ { fail NoSuchFile { path } }
+  real_path = tree.join(trail.end, name)
+  if not survey.tree.nodes.has(real_path) or survey.tree.is_folder(real_path) {
+    fail NoSuchFile { path }
+  }
+
+  id = survey.catalog.icons.find_where(icon => icon.path == real_path)
+    else return ["{real_path} is left alone.", "  No listed lookup tries it."]
+  icon(survey, plan, u32(id))
+}
+
+fn icon(survey: Survey, plan: Plan, id: IconId) -> List<Text> {
+  path = survey.path(id)
+  match plan.fates[id] {
+    :removed(some(stand_in)) => [
+      "{path} goes.",
+      "  {survey.path(stand_in)} stands in, with the same bytes.",
+    ]
+    :removed(none) => ["{path} goes.", "  Every lookup that tries it finds another file first."]
+    :linked(hold, target) => [
+      "{path} becomes a link to {survey.path(target)}.",
+      "  {why_held(survey, hold)}",
+    ]
+    :kept(hold, obstacle) => [
+      "{path} stays.",
+      "  {why_held(survey, hold)}",
+      "  {why_not_linked(survey, obstacle)}",
+    ]
+  }
+}
+
+fn why_held(survey: Survey, hold: Hold) -> Text {
+  match hold {
+    :linked_from(link) => "No lookup needs it, but the link {link} would dangle without it."
+    :needed(need) => {
+      found = need.fallback.map(id => "{survey.path(id)}, which is another picture") else "nothing"
+      "If it went, {describe(survey.catalog.lookup(need.search))} would find {found}."
+    }
+  }
+}
+
+fn why_not_linked(survey: Survey, obstacle: Obstacle) -> Text {
+  match obstacle {
+    :already_a_link => "It's already a link."
+    :only_copy => "No other icon file that stays has the same bytes."
+    :chosen_target => "It's the copy of this picture that the others may link to."
+    :all_optional(twin) =>
+      "{survey.path(twin)} has the same bytes, but every copy is in an optional theme."
+    :has_dependent(twin, link) =>
+      "{survey.path(twin)} has the same bytes, but {link} links to this copy."
+    :too_small(twin) =>
+      "{survey.path(twin)} has the same bytes, but a link to it would be no smaller."
+  }
+}
