@@ -1,16 +1,32 @@
-// Reads the icon folder.
+// Reads the icon folder, and makes approved changes to it.
 import file_details
 import io
 import system
+import ./audit { Approved }
 import ./config { Config }
+import ./plan { Change }
 import ./survey { Gallery, Survey }
 import ./tree { Node, Tree }
 
+// A new link is made under this name and then renamed, so that the icon is never missing.
+const draft_name = ".iconslim-draft"
+
+// `drafts` has the links that an interrupted run left behind, which aren't part of the tree.
+pub data Scan { tree: Tree, stats: Map<Text, system.Stat>, drafts: List<Text> }
+
+pub data Stopped { done: Size, cause: io.Error }
+
 // Lists everything but git's own files. Links outside the themes count too, since one of them may
 // point to an icon.
-pub fn scan(folder: io.Folder) -> Tree {
-  var nodes = Map<Text, Node>()
+pub fn scan(folder: io.Folder) -> Scan {
+  var nodes = Map<Text, Node>(), stats = Map<Text, system.Stat>(), drafts = List<Text>()
   for entry in folder.walk("", path => path != ".git" and not path.ends_with("/.git")) {
+    if entry.stat.kind == :link and entry.name == draft_beside(entry.name) {
+      drafts.push(entry.name)
+      continue
+    }
+
+    stats[entry.name] = entry.stat
     nodes[entry.name] = match entry.stat.kind {
       :folder => :folder
       :file => :file(entry.stat.size)
@@ -19,10 +35,53 @@ pub fn scan(folder: io.Folder) -> Tree {
     }
   }
 
-  Tree { nodes }
+  Scan { tree: Tree { nodes }, stats, drafts }
 }
 
 // Only reads the files that some lookup tries.
-pub fn read_survey(folder: io.Folder, config: Config, edit gallery: Gallery) -> Survey {
-  survey.take_survey(config, scan(folder), path => gallery.number(folder.read(path)))
+pub fn read_survey(folder: io.Folder, scan: Scan, config: Config, edit gallery: Gallery) -> Survey {
+  survey.take_survey(config, scan.tree, path => gallery.number(folder.read(path)))
 }
+
+// Each change is durable before the next begins, since a removal may only be safe after an earlier
+// one. The sync at the start covers the last change of a run that was killed.
+pub fn apply(folder: io.Folder, scan: Scan, approved: Approved) {
+  var done: Size = 0
+  {
+    for draft in scan.drafts { folder.remove(draft) }
+    folder.sync_tree()
+    for change in approved.changes {
+      make(folder, scan, change)
+      done += 1
+    }
+  } catch cause {
+    fail Stopped { done, cause }
+  }
+}
+
+fn make(folder: io.Folder, scan: Scan, change: Change) {
+  match change {
+    :remove(path) => {
+      check_unchanged(folder, scan, path)
+      folder.remove(path)
+    }
+    :link(path, target) => {
+      draft = draft_beside(path)
+      file_details.make_symlink_below(folder, draft, target)
+      {
+        check_unchanged(folder, scan, path)
+        folder.rename(draft, path)
+      } catch cause {
+        folder.remove(draft) catch _ {}  // If this fails too, the next run removes it.
+        fail cause
+      }
+    }
+  }
+}
+
+// Editors don't take our lock, so someone may have saved a new drawing here since the scan.
+fn check_unchanged(folder: io.Folder, scan: Scan, path: Str) {
+  if folder.stat(path) != scan.stats.get(path) { fail folder.error(path, :changed) }
+}
+
+fn draft_beside(path: Str) -> Text { tree.join(tree.parent(path), draft_name) }

@@ -21,6 +21,7 @@ data Options {
 
 type Command =
   | plan(icons: cli.File)  // preview the changes and the savings
+  | apply(icons: cli.File)  // make those changes
   | why(icons: cli.File, files: Files)  // explain the fate of files, named as in light/16/pen.png
   | lookup(icons: cli.File, name: Text, Wanted)  // show the files that one lookup tries
 
@@ -36,6 +37,9 @@ data Wanted {
 Options is cli.Cli { config as "--config FILE", command as "COMMAND" }
 Wanted is cli.Cli { without as "--without THEME" }
 
+// Nothing is written except by `disk.apply`, which only takes changes that passed the audit.
+claim never uses files except [files.read, disk.apply, io.Folder.open_to_edit, io.Folder.lock]
+
 data BadArgument { message: Text }
 
 fn read_config(folder: io.Folder, named: cli.File?) -> Config {
@@ -49,7 +53,8 @@ fn read_survey(options: Options, icons: Path) -> Survey {
   folder = io.Folder.open_to_read(icons)
   _lock = folder.lock(shared: true)
   var gallery = Gallery.new()
-  disk.read_survey(folder, read_config(folder, options.config), edit gallery)
+  config = read_config(folder, options.config)
+  disk.read_survey(folder, disk.scan(folder), config, edit gallery)
 }
 
 fn preview(options: Options, icons: Path) {
@@ -57,6 +62,27 @@ fn preview(options: Options, icons: Path) {
   plan = plan.make(survey)
   _ = audit.approve(survey, plan.changes(survey))
   print(report.preview(survey, plan) + report.totals(survey, plan, is_done: false))
+}
+
+fn apply(options: Options, icons: Path) {
+  folder = io.Folder.open_to_edit(icons)
+  _lock = folder.lock()
+  config = read_config(folder, options.config)
+  scan = disk.scan(folder)
+  var gallery = Gallery.new()
+  before = disk.read_survey(folder, scan, config, edit gallery)
+  plan = plan.make(before)
+  approved = audit.approve(before, plan.changes(before))
+  print(report.preview(before, plan))
+  disk.apply(folder, scan, approved)
+
+  // This catches a disk that doesn't behave as the rehearsal did, or an edit made meanwhile.
+  audit.compare(before, disk.read_survey(folder, disk.scan(folder), config, edit gallery)) catch e {
+    Log.line("iconslim: the changes were made, but they couldn't be confirmed")
+    fail e
+  }
+
+  print(report.totals(before, plan, is_done: true))
 }
 
 fn say_why(options: Options, icons: Path, files: [Text]) {
@@ -86,12 +112,15 @@ fn look_up(options: Options, icons: Path, name: Str, wanted: Wanted) {
     missing: wanted.without,
   }
 
-  print(report.lookup(catalog.build(config, disk.scan(folder), [name], [request])))
+  print(report.lookup(catalog.build(config, disk.scan(folder).tree, [name], [request])))
 }
 
 fn run(options: Options) {
+  claim if options.command is not :apply(_) { disk.apply never called }
+
   match options.command {
     :plan(icons) => preview(options, icons.path())
+    :apply(icons) => apply(options, icons.path())
     :why(icons, files) => say_why(options, icons.path(), files)
     :lookup(icons, name, wanted) => look_up(options, icons.path(), name, wanted)
   }
@@ -117,6 +146,10 @@ fn main() -> u8 {
       catalog.Unusable(unusable) => complain(1, unusable.problems)
       audit.ChangedAnswer(changed) =>
         complain(1, ["the check failed: {explain.describe(changed.lookup)} gives another picture"])
+      disk.Stopped(stopped) => complain(1, [
+        "{stopped.cause}",
+        "stopped after {stopped.done.with_noun("change")}, with no lookup harmed. Run apply again to finish",
+      ])
       io.Error(error) => complain(1, ["{error}"])
     }
   }
