@@ -68,6 +68,9 @@ test "plan previews the changes and the savings" with scenarios {
       "Left alone, since no listed lookup tries them:",
       "  light/16/pen\u{fffd}.png",
       "",
+      "Needed but left empty, so add a file if git has to keep them:",
+      "  contrast",
+      "",
       "Checked 12 lookups, of which 0 found nothing. No answer changes.",
       "Would remove 3 of 8 icons and link 1, saving 376 of 800 bytes (47%).",
     ])
@@ -136,6 +139,7 @@ test "apply makes the changes that plan showed, and then there's nothing to do" 
     expect not exists("contrast/16/edit-copy.png") and not exists("light/16/edit-copy.png")
     expect run_command("lookup icons brush --theme dark --size 16").stdout
       .starts_with("uses dark/16/brush.png -> light/16/brush.png\n")
+    write_file("icons/contrast/.gitkeep", "")
     expect run_command("apply icons")
       == printed(["Checked 12 lookups, of which 0 found nothing.", "There's nothing to slim."])
   })

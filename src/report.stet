@@ -1,4 +1,5 @@
 // Words the results for the user, as lines of text.
+import ./audit
 import ./catalog { Catalog, Icon, IconId }
 import ./explain
 import ./plan { Plan }
@@ -23,6 +24,10 @@ pub fn preview(survey: Survey, plan: Plan) -> List<Text> {
   section("Changes:", steps(survey, plan))
     + section("Surprising survivors:", explain.surprises(survey, plan))
     + section("Left alone, since no listed lookup tries them:", untried(survey))
+    + section(
+      "Needed but left empty, so add a file if git has to keep them:",
+      emptied(survey, plan),
+    )
 }
 
 fn section(title: Str, lines: [Text]) -> List<Text> {
@@ -58,6 +63,26 @@ fn untried(survey: Survey) -> List<Text> {
         and not survey.tree.is_folder(path)
     })
     .sorted()
+}
+
+// Git drops an empty folder, so a link to one would dangle in the next checkout, and a theme would
+// be missing.
+fn emptied(survey: Survey, plan: Plan) -> List<Text> {
+  after = audit.rehearse(survey.tree, plan.changes(survey))
+  var needed = Set.of(survey.config.themes.keys()), filled = Set<Text>()
+  for link in after.links() {
+    trail = after.follow(link) catch _ { panic("the plan has passed the audit") }
+    if after.is_folder(trail.end) and trail.end != "" { needed.add(trail.end) }
+  }
+
+  for path, node in after.nodes {
+    if node is :folder { continue }
+    for at, byte in path.bytes {
+      if byte == '/' { filled.add(path[..at]) }
+    }
+  }
+
+  needed.difference(filled).keys().sorted()
 }
 
 fn bytes_saved(survey: Survey, plan: Plan, id: IconId) -> Int {
