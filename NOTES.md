@@ -17,7 +17,29 @@
    plan, whichever optional themes are installed. One that found nothing still finds nothing.
 2. A file is only removed if that's safe together with all the removals already chosen.
 3. No link dangles, loops or points into an optional theme.
-4. Only `apply` changes anything, and only the files that the preview names.
+4. Only `apply` changes anything, and only the files that the preview names, apart from its own
+   temporary links.
 5. If `apply` is killed, or the disk or the power fails, rules 1 and 3 still hold, and running it
    again finishes the job.
 6. The reason that's given for a survivor is true.
+
+## Other rules
+- Among nearby sizes at the same distance, the larger wins, then the scale that was asked for, then
+  the lower scale. Folders of the same size and scale are tried in their listed order.
+- If an optional theme is missing, its parents are still searched.
+- Names are compared exactly, so Brush.png isn't found as brush.
+- Where either of two copies could stay, the one that's kept is in a theme that isn't optional, then
+  nearer the base theme, then shorter in name, then at a lower scale.
+- New links are relative, and lead straight to a file. One is only made if it's smaller than the
+  file that it replaces.
+- A link that's already there may be removed, but is never rewritten. While it stays, all that it
+  leads to or through stays as it is. Links to folders are followed.
+- A link that's absolute or leaves the icon folder is refused as a bad one. Folders named .git are
+  skipped.
+- Each theme needs a real folder, and not a link. A listed size folder may be missing. Folders are
+  never removed, and the preview names needed ones that end up empty, since git would drop them.
+- Savings count the bytes in files and in links' targets, and not disk blocks. Hard links count as
+  separate copies.
+- `apply` plans afresh, and stops if a file that it's about to change has been edited since then. An
+  edit in the instant between that check and the change isn't noticed.
+- An interrupted `apply` may leave a link named .iconslim-draft, which the next one removes.
