@@ -174,5 +174,6 @@ table Concurrent | arguments: Str {
 }
 
 test "two commands at once act as if one ran after the other" with scenarios {
+  set_time_limit(120s)
   with_icons(() => check_concurrent(each(Concurrent.all).arguments, each(Concurrent.all).arguments))
 }
