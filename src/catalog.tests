@@ -1,5 +1,6 @@
 import ./config { Theme }
-import ./fixtures { three_themes, tree_of }
+import ./fixtures { survey_world, three_themes, tree_of }
+import ./model { Query }
 
 fn with_themes(lines: [Str]) -> Tree { tree_of(lines + ["light/x", "dark/x", "contrast/x"]) }
 
@@ -61,4 +62,22 @@ test "refuses a tree whose answers aren't known" {
   expect listed(three_themes(), with_themes(["light/16/brush.png/x"])) fails Unusable {
     problems: ["light/16/brush.png is named like an icon, but isn't a regular file"],
   }
+}
+
+// A file that's tried again changes no answer, and the model repeats some that the catalog doesn't.
+fn without_repeats(files: [Text]) -> List<Text> { Set.of(files).keys() }
+
+test "every lookup is there, and finds the model's files in the model's order" (seed: u64) {
+  world = model.random_world(seed)
+  catalog = survey_world(world).catalog
+  var listed = Set<Query>()
+  for index, ids in catalog.searches {
+    query = fixtures.query_of(catalog.lookup(index))
+    listed.add(query)
+    files =
+      model.paths_tried(world.config, query).filter_map(path => world.open(path, query.missing))
+    expect without_repeats(ids.map(id => catalog.icons[id].file)) == without_repeats(files)
+  }
+
+  expect model.queries(world.config).all(query => not query.missing.is_empty() or listed.has(query))
 }

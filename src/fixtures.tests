@@ -1,5 +1,8 @@
 // What the tests of several modules share.
+import ./catalog { Lookup, Request }
 import ./config { Config }
+import ./model { Query, World }
+import ./plan { Change }
 import ./survey { Gallery, Survey }
 import ./tree { Node, Tree }
 
@@ -44,4 +47,33 @@ pub fn survey_of(config: Config, lines: [Str]) -> Survey {
   survey.take_survey(config, tree, path => {
     gallery.number(lines.filter_map(line => line.strip_prefix("{path} = "))[0].bytes)
   })
+}
+
+pub fn survey_world(world: World) -> Survey {
+  lines = world.files.keys() + world.links.map((path, target) => "{path} -> {target}")
+  var tree = tree_of(lines.map(line => line[..])), gallery = Gallery.new()
+  for theme, _ in world.config.themes { tree.nodes[theme] = :folder }
+  for path, contents in world.files { tree.nodes[path] = :file(contents.size) }
+  survey.take_survey(world.config, tree, path => gallery.number(world.files[path].bytes))
+}
+
+pub fn after(take start: World, change: Change) -> World {
+  var world = start
+  match change {
+    :remove(path) => {
+      _ = world.files.swap_remove(path)
+      _ = world.links.swap_remove(path)
+    }
+    :link(path, target) => {
+      _ = world.files.swap_remove(path)
+      world.links[path] = target
+    }
+  }
+
+  world
+}
+
+pub fn query_of(lookup: Lookup) -> Query {
+  Request { theme, size, scale, missing } = lookup.request
+  Query { name: lookup.name, theme, size, scale, missing }
 }

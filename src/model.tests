@@ -122,40 +122,83 @@ pub fn random_world(seed: u64) -> World {
   config = random_config(edit rng)
   var world = World { config, files: Map(), links: Map() }
   one_in = 2 + rng.below(8)
-  pictures = 1 + rng.below(4)
+
+  // A link to a picture of 11 bytes is smaller than it, as large or larger, depending on the path.
+  pictures = List.filled_by(1 + rng.below(4), number => {
+    "{number}".repeat(if rng.below(4) == 0 { 11 } else { 100 })
+  })
+
+  if rng.below(3) == 0 {
+    world.files["art/original.png"] = pictures[rng.below(pictures.size)]
+  }
+
   for theme, _ in config.themes {
     for folder in config.folders {
       if folder.path == "16@2" and rng.below(4) == 0 {
-        world.files["{theme}/32/unlisted.png"] = "0"
-        world.links["{theme}/16@2"] = "32"
+        owner = if rng.below(2) == 0 and not optional_themes(config).has("t0") {
+          "t0"
+        } else {
+          theme
+        }
+
+        world.files["{owner}/32/unlisted.png"] = pictures[0]
+        world.links["{theme}/16@2"] = if owner == theme { "32" } else { "../{owner}/32" }
         continue
       }
 
       for name in ["a.png", "a.svg", "a-b.png", "a-b-c.png", "z.png"] {
         if rng.below(one_in) != 0 { continue }
         path = "{theme}/{folder.path}/{name}"
-        if rng.below(6) == 0 and random_target(world, edit rng) is some(target) {
+        if rng.below(6) == 0 and random_target(world, theme, edit rng) is some(target) {
           world.links[path] = "../../{target}"
         } else {
-          world.files[path] = "{rng.below(pictures)}"
+          world.files[path] = pictures[rng.below(pictures.size)]
         }
       }
     }
   }
 
-  if rng.below(3) == 0 and random_target(world, edit rng) is some(target) {
+  if rng.below(3) == 0 and random_target(world, "", edit rng) is some(target) {
     world.links["logo.png"] = target
   }
 
   world
 }
 
-// A file or a link to one, outside the optional themes.
-fn random_target(world: World, edit rng: random.Rng) -> Text? {
-  optional = optional_themes(world.config)
+// A file or a link to one, which needs no optional theme but `own`.
+fn random_target(world: World, own: Str, edit rng: random.Rng) -> Text? {
+  others = optional_themes(world.config).filter(theme => theme != own)
   rng.choice((world.files.keys() + world.links.keys()).filter(path => {
-    world.open(path, optional) is not none
+    world.open(path, others) is not none
   }))
+}
+
+// One icon in a long line of themes, most of them optional. `random_world` seldom has three
+// optional ancestors, which is where checking only some installations could miss a change.
+pub fn random_lineage(seed: u64) -> World {
+  var rng = random.new(seed), themes = Map<Text, Theme>(), files = Map<Text, Text>()
+  for number in 0..6 {
+    parents: List<Text> = if number == 0 { [] } else { ["t{number - 1}"] }
+    themes["t{number}"] = Theme { parents, optional: rng.below(5) != 0 }
+    for folder in ["16", "24"] {
+      if rng.below(2) == 0 {
+        files["t{number}/{folder}/a.png"] = "{rng.below(4) / 3}".repeat(100)
+      }
+    }
+  }
+
+  config = Config {
+    themes,
+    names: ["a"],
+    sizes: [16],
+    scales: [1],
+    folders: [Folder { path: "16", size: 16 }, Folder { path: "24", size: 24 }],
+    extensions: ["png"],
+    order: if rng.below(2) == 0 { [:size, :theme] } else { [:theme, :size] },
+    max_distance: 8,
+  }
+
+  World { config, files, links: Map() }
 }
 
 pub fn optional_themes(config: Config) -> List<Text> {

@@ -1,7 +1,7 @@
 import ./audit
 import ./config { Config, Theme }
-import ./fixtures { survey_of, three_themes }
-import ./model { Query, World }
+import ./fixtures { after, survey_of, survey_world, three_themes }
+import ./model { World }
 
 fn steps(lines: [Str], config: Config = three_themes()) -> List<Text> {
   survey = survey_of(config, lines)
@@ -93,82 +93,60 @@ test "no link is made to a file that's removed, optional or a link" {
     == []
 }
 
-fn World.survey(self) -> Survey {
-  lines = @files.map((path, word) => "{path} = {word}")
-    + @links.map((path, target) => "{path} -> {target}")
-  survey_of(@config, lines.map(line => line[..]))
-}
-
-fn World.after(self, change: Change) -> World {
-  var world = copy self
-  match change {
-    :remove(path) => {
-      _ = world.files.swap_remove(path)
-      _ = world.links.swap_remove(path)
-    }
-    :link(path, target) => {
-      _ = world.files.swap_remove(path)
-      world.links[path] = target
-    }
-  }
-
-  world
-}
-
-// No link may need an optional theme, and these worlds begin with none that does.
-fn World.has_sound_links(self) -> Bool {
+// No link may need an optional theme, unless it's in that theme and was there at the start.
+fn World.has_sound_links(self, start: World) -> Bool {
   optional = model.optional_themes(@config)
   @links.all((path, target) => {
     path.ends_with("@2")
       or @open(
         tree.join(tree.parent(path), target),
         optional.filter(theme => { theme != tree.top_folder(path) }),
-      ) is some(file) and not optional.has(tree.top_folder(file))
+      ) is some(file) and (start.links.has(path) or not optional.has(tree.top_folder(file)))
   })
 }
 
-test "the model's answers hold after every step, whichever themes are installed" (seed: u64) {
-  var world = model.random_world(seed)
-  survey = world.survey()
+fn expect_answers_to_hold(start: World) {
+  survey = survey_world(start)
   changes = make(survey).changes(survey)
   _ = audit.approve(survey, changes)
 
   // Plans add no paths, so those that are missing now needn't be tried at each step.
-  lookups = model.queries(world.config).map(query => {
-    paths = model.paths_tried(world.config, query).filter(path => world.open(path, []) is not none)
-    (paths, query.missing, world.show(paths, query.missing))
+  lookups = model.queries(start.config).map(query => {
+    paths = model.paths_tried(start.config, query).filter(path => start.open(path, []) is not none)
+    (paths, query.missing, start.show(paths, query.missing))
   })
 
+  var world = start
   for change in changes {
-    world = world.after(change)
-    expect world.has_sound_links()
+    world = after(world, change)
+    expect world.has_sound_links(start)
     for (paths, missing, picture) in lookups { expect world.show(paths, missing) == picture }
   }
 }
 
+test "the model's answers hold after every step, whichever themes are installed" (seed: u64) {
+  expect_answers_to_hold(model.random_world(seed))
+}
+
+test "they also hold when a theme has many optional ancestors" (seed: u64) {
+  expect_answers_to_hold(model.random_lineage(seed))
+}
+
 test "the model agrees that each icon that stays is held as the plan says" (seed: u64) {
   var world = model.random_world(seed)
-  survey = world.survey()
+  survey = survey_world(world)
   plan = make(survey)
-  for change in plan.changes(survey) { world = world.after(change) }
+  for change in plan.changes(survey) { world = after(world, change) }
   for id in survey.ids() {
     (:kept(hold, _) | :linked(hold, _)) = plan.fates[id] else continue
-    without = world.after(:remove(survey.path(id)))
+    without = after(world, :remove(survey.path(id)))
     match hold {
       :linked_from(link) => expect world.links.has(link) and without.open(link, []) is none
       :needed(need) => {
-        lookup = survey.catalog.lookup(need.search)
-        request = lookup.request
-        paths = model.paths_tried(world.config, Query {
-          name: lookup.name,
-          theme: request.theme,
-          size: request.size,
-          scale: request.scale,
-          missing: request.missing,
-        })
-
-        expect world.show(paths, request.missing) == world.show([survey.path(id)], [])
-        expect without.show(paths, request.missing) != world.show(paths, request.missing)
+        query = fixtures.query_of(survey.catalog.lookup(need.search))
+        paths = model.paths_tried(world.config, query)
+        expect world.show(paths, query.missing) == world.show([survey.path(id)], [])
+        expect without.show(paths, query.missing) != world.show(paths, query.missing)
       }
     }
   }
@@ -176,10 +154,10 @@ test "the model agrees that each icon that stays is held as the plan says" (seed
 
 test "planning again partway through gives the rest of the same plan" (seed: u64, stop: u8) {
   var world = model.random_world(seed)
-  survey = world.survey()
+  survey = survey_world(world)
   changes = make(survey).changes(survey)
   done = Int(stop) % (changes.size + 1)
-  for change in changes[..done] { world = world.after(change) }
-  resumed = world.survey()
+  for change in changes[..done] { world = after(world, change) }
+  resumed = survey_world(world)
   expect make(resumed).changes(resumed) == changes[done..]
 }
