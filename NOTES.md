@@ -38,6 +38,8 @@
   skipped.
 - Each theme needs a real folder, and not a link. A listed size folder may be missing. Folders are
   never removed, and the preview names needed ones that end up empty, since git would drop them.
+- A picture is only said to have NO COPY if no file that stays in the icon folder has its bytes,
+  listed or not. A file that can't be read for lack of permission doesn't count as a copy.
 - Savings count the bytes in files and in links' targets, and not disk blocks. Hard links count as
   separate copies.
 - `apply` plans afresh, and stops if a file that it's about to change has been edited since then. An

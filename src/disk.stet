@@ -4,7 +4,9 @@ import io
 import system
 import ./audit { Approved }
 import ./config { Config }
-import ./plan { Change }
+import ./losses
+import ./plan { Change, Plan }
+import ./pruning { Picture }
 import ./survey { Gallery, Survey }
 import ./tree { Node, Tree }
 
@@ -41,6 +43,18 @@ pub fn scan(folder: io.Folder) -> Scan {
 // Only reads the files that some lookup tries.
 pub fn read_survey(folder: io.Folder, scan: Scan, config: Config, edit gallery: Gallery) -> Survey {
   survey.take_survey(config, scan.tree, path => gallery.number(folder.read(path)))
+}
+
+// A file that we may not read isn't known to be a copy, so it doesn't silence a warning.
+pub fn find_losses(
+  folder: io.Folder,
+  survey: Survey,
+  plan: Plan,
+  gallery: Gallery,
+) -> Set<Picture> {
+  losses.find(survey, plan, path => {
+    gallery.find(folder.read(path) catch io.Error { reason: :denied, .. } { return none })
+  })
 }
 
 // Each change is durable before the next begins, since a removal may only be safe after an earlier

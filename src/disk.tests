@@ -47,3 +47,15 @@ test "a draft from an interrupted run is cleared away, even if it dangles by now
   expect folder.list_names("dark/16") == ["brush.png", "brush.svg"]
   expect io.read_text("icons/dark/16/brush.png") == picture
 }
+
+test "a file that may not be read doesn't count as a copy, and doesn't stop the search for one" {
+  folder = io.Folder.open_to_edit("icons")
+  folder.save("light/16/edit-copy.png", "shown")
+  folder.save("light/16/edit.png", "hidden")
+  folder.save("private.png", "hidden")
+  var gallery = Gallery.new()
+  survey = read_survey(folder, scan(folder), three_themes(), edit gallery)
+  expect find_losses(folder, survey, plan.make(survey), gallery).is_empty()
+  file_details.chmod("icons/private.png", 0)
+  expect find_losses(folder, survey, plan.make(survey), gallery).size == 1
+}

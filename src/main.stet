@@ -49,19 +49,16 @@ fn read_config(folder: io.Folder, named: cli.File?) -> Config {
 }
 
 // The lock waits for any `apply` to finish.
-fn read_survey(options: Options, icons: Path) -> Survey {
+fn preview(options: Options, icons: Path) {
   folder = io.Folder.open_to_read(icons)
   _lock = folder.lock(shared: true)
-  var gallery = Gallery.new()
   config = read_config(folder, options.config)
-  disk.read_survey(folder, disk.scan(folder), config, edit gallery)
-}
-
-fn preview(options: Options, icons: Path) {
-  survey = read_survey(options, icons)
+  var gallery = Gallery.new()
+  survey = disk.read_survey(folder, disk.scan(folder), config, edit gallery)
   plan = plan.make(survey)
   _ = audit.approve(survey, plan.changes(survey))
-  print(report.preview(survey, plan) + report.totals(survey, plan, is_done: false))
+  lost = disk.find_losses(folder, survey, plan, gallery)
+  print(report.preview(survey, plan, lost) + report.totals(survey, plan, is_done: false))
 }
 
 fn apply(options: Options, icons: Path) {
@@ -73,7 +70,7 @@ fn apply(options: Options, icons: Path) {
   before = disk.read_survey(folder, scan, config, edit gallery)
   plan = plan.make(before)
   approved = audit.approve(before, plan.changes(before))
-  print(report.preview(before, plan))
+  print(report.preview(before, plan, disk.find_losses(folder, before, plan, gallery)))
   disk.apply(folder, scan, approved)
 
   // This catches a disk that doesn't behave as the rehearsal did, or an edit made meanwhile.
@@ -86,7 +83,11 @@ fn apply(options: Options, icons: Path) {
 }
 
 fn say_why(options: Options, icons: Path, files: [Text]) {
-  survey = read_survey(options, icons)
+  folder = io.Folder.open_to_read(icons)
+  _lock = folder.lock(shared: true)
+  config = read_config(folder, options.config)
+  var gallery = Gallery.new()
+  survey = disk.read_survey(folder, disk.scan(folder), config, edit gallery)
   plan = plan.make(survey)
   print(files.flat_map(path => explain.file(survey, plan, path)))
 }

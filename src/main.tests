@@ -77,6 +77,24 @@ test "plan previews the changes and the savings" with scenarios {
   })
 }
 
+test "a picture isn't called lost if a file that no lookup tries has it too" with scenarios {
+  config = `
+    {
+      "themes": {"light": {}}, "names": ["pen"], "sizes": [16], "scales": [1],
+      "folders": [{"path": "16", "size": 16}, {"path": "32", "size": 32}],
+      "extensions": ["png"], "order": ["size"]
+    }
+    `
+  scenarios.run(main, autostart: false, files: [("icons/iconslim.json", config)], () => {
+    draw("light/16/pen.png", "small pen")
+    draw("light/32/pen.png", "pen")
+    (drawn, warning) = each(("pen", ""), ("nib", ", and NO COPY of its picture stays"))
+    draw(each("light/32/nib.png", "sources/pen.orig"), drawn)
+    expect run_command(each("plan icons", "apply icons")).stdout.lines()[1]
+      == "  remove light/32/pen.png: no lookup reaches it{warning}"
+  })
+}
+
 test "a configuration that matches no files changes nothing" with scenarios {
   with_icons(() => {
     write_file("icons/iconslim.json", config_json.replace("png", "svg"))

@@ -3,6 +3,7 @@ import ./audit
 import ./catalog { Catalog, Icon, IconId }
 import ./explain
 import ./plan { Plan }
+import ./pruning { Picture }
 import ./survey { Survey }
 import ./tree
 
@@ -20,8 +21,9 @@ fn path_and_file(icon: Icon) -> Text {
   if icon.file == icon.path { icon.path } else { "{icon.path} -> {icon.file}" }
 }
 
-pub fn preview(survey: Survey, plan: Plan) -> List<Text> {
-  section("Changes:", steps(survey, plan))
+// `lost` has the pictures that the plan leaves no copy of.
+pub fn preview(survey: Survey, plan: Plan, lost: Set<Picture>) -> List<Text> {
+  section("Changes:", steps(survey, plan, lost))
     + section("Surprising survivors:", explain.surprises(survey, plan))
     + section("Left alone, since no listed lookup tries them:", untried(survey))
     + section(
@@ -35,11 +37,9 @@ fn section(title: Str, lines: [Text]) -> List<Text> {
   [copy title] + lines.map(line => "  {line}") + [""]
 }
 
-fn steps(survey: Survey, plan: Plan) -> List<Text> {
-  staying = survey.ids().filter(id => plan.fates[id] is not :removed(_))
-  pictures_left = Set.of(staying.map(id => survey.pictures[id]))
+fn steps(survey: Survey, plan: Plan, lost: Set<Picture>) -> List<Text> {
   plan.steps.map(id => {
-    is_last_copy = not survey.is_link(id) and not pictures_left.has(survey.pictures[id])
+    is_last_copy = not survey.is_link(id) and lost.has(survey.pictures[id])
     match plan.fates[id] {
       :removed(some(stand_in)) => "remove {survey.path(id)}: {survey.path(stand_in)} stands in"
       :removed(none) if is_last_copy =>
