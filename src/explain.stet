@@ -79,10 +79,9 @@ fn why_held(survey: Survey, hold: Hold) -> Text {
 fn why_not_linked(survey: Survey, obstacle: Obstacle) -> Text {
   match obstacle {
     :already_a_link => "It's already a link."
-    :only_copy => "No other icon file that stays has the same bytes."
+    :only_copy => "Of the files that lookups try, no other that stays has the same bytes."
     :chosen_target => "It's the copy of this picture that the others may link to."
-    :all_optional(twin) =>
-      "{survey.path(twin)} has the same bytes, but every copy is in an optional theme."
+    :all_optional(twin) => "{survey.path(twin)} has the same bytes, but the copies that lookups try only stay in optional themes."
     :has_dependent(twin, link) =>
       "{survey.path(twin)} has the same bytes, but {link} links to this copy."
     :too_small(twin) =>

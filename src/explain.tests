@@ -48,12 +48,32 @@ test "a survivor is surprising if it has a twin, or if no lookup needs it" {
   expect surprises(survey, plan.make(survey)) == [
     "contrast/16/brush.png stays.",
     "  If it went, brush in contrast at 16@1x would find dark/16/brush.png, which is another picture.",
-    "  contrast/16/edit.png has the same bytes, but every copy is in an optional theme.",
+    "  contrast/16/edit.png has the same bytes, but the copies that lookups try only stay in optional themes.",
     "contrast/16/edit.png stays.",
     "  If it went, edit-copy in contrast at 16@1x would find light/16/edit.png, which is another picture.",
-    "  contrast/16/brush.png has the same bytes, but every copy is in an optional theme.",
+    "  contrast/16/brush.png has the same bytes, but the copies that lookups try only stay in optional themes.",
     "dark/16/brush.png stays.",
     "  No lookup needs it, but the link logo.png would dangle without it.",
     "  It's the copy of this picture that the others may link to.",
   ]
+}
+
+test "a file that a lookup only reached through a link has that link's stand-in" {
+  lines: List<Str> = [
+    "light/16/brush.png = a",
+    "dark/16/brush.png -> edit.png",
+    "dark/16/edit.png = a",
+    "dark/16/edit-copy.png = b",
+  ]
+  expect why("dark/16/edit.png", lines)
+    == ["dark/16/edit.png goes.", "  light/16/brush.png stands in, with the same bytes."]
+}
+
+test "says nothing about copies that no lookup tries" {
+  lines: List<Str> = ["contrast/16/brush.png = a", "light/16/nib.png = a"]
+  expect why("contrast/16/brush.png", lines)[2]
+    == "  Of the files that lookups try, no other that stays has the same bytes."
+  expect why("contrast/16/brush.png", lines + ["contrast/16/edit.png = a"])[2]
+    == "  contrast/16/edit.png has the same bytes, "
+      + "but the copies that lookups try only stay in optional themes."
 }

@@ -108,7 +108,7 @@ test "why explains each file that's named" with scenarios {
     expect run_command("why icons dark/32/brush.png iconslim.json") == printed([
       "dark/32/brush.png stays.",
       "  If it went, brush in dark at 32@1x would find dark/16/brush.png, which is another picture.",
-      "  No other icon file that stays has the same bytes.",
+      "  Of the files that lookups try, no other that stays has the same bytes.",
       "iconslim.json is left alone.",
       "  No listed lookup tries it.",
     ])

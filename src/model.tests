@@ -30,6 +30,27 @@ pub fn World.open(self, path: Str, missing: [Text], hops: Int = 0) -> Text? {
   if @files.has(done.join("/")) { done.join("/") } else { none }
 }
 
+// Returns the links that a path names one after another, and then its file. It's empty if the path
+// leads nowhere. Only folders named 16@2 are ever links, so those are all that it looks through.
+pub fn World.chain(self, path: Str, missing: [Text]) -> List<Text> {
+  if @open(path, missing) is none { return [] }
+  var parts = List<Text>()
+  for part in path.split('/') {
+    if part == ".." { _ = parts.pop() } else { parts.push(part) }
+  }
+
+  entry = parts.join("/")
+  if parts.size == 3 and @links.get(parts[..2].join("/")) is some(folder) {
+    return @chain("{parts[0]}/{folder}/{parts[2]}", missing)
+  }
+
+  target = @links.get(entry) else return [entry]
+  [entry] + @chain((parts[..parts.size - 1] + [target]).join("/"), missing)
+}
+
+// The bytes that files and links take up.
+pub fn World.size(self, path: Str) -> Int { (@files.get(path) else @links.get(path))?.size else 0 }
+
 pub fn World.show(self, paths: [Text], missing: [Text]) -> Text? {
   for path in paths {
     if @open(path, missing) is some(file) { return @files.get(file) }

@@ -144,14 +144,16 @@ fn Remover.remove_all(edit self, ranked: [IconId]) -> List<IconId> {
   removed
 }
 
-// Returns, for each icon, what now answers the first lookup that it used to.
+// Returns, for each icon, what now answers a lookup that it used to, directly or through a link.
 fn Remover.stand_ins(self) -> List<IconId?> {
-  var stand_ins: List<IconId?> = List.filled(@ids.size, none)
+  var direct: List<IconId?> = List.filled(@ids.size, none)
   for index, search in reverse @pruning.searches {
-    if search.first() is some(id) { stand_ins[id] = @pruning.answer(index) }
+    if search.first() is some(id) { direct[id] = @pruning.answer(index) }
   }
 
-  stand_ins
+  List.filled_by(direct.size, id => {
+    direct[id] else @dependents[id].filter_map(link => direct[try @ids.get(link)]).first()
+  })
 }
 
 // This is worked out afresh, so that it describes the tree as the plan leaves it.
