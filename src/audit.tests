@@ -1,5 +1,8 @@
+import random
 import ./catalog { Request }
-import ./fixtures { survey_of, three_themes }
+import ./config { Theme }
+import ./fixtures { after, query_of, survey_of, survey_world, three_themes }
+import ./model { Query, World }
 
 fn audit(changes: [Change]) -> Text {
   survey = survey_of(three_themes(), [
@@ -11,7 +14,8 @@ fn audit(changes: [Change]) -> Text {
   ])
   _ = approve(survey, changes) catch e {
     return match e {
-      ChangedAnswer(changed) => "changes {changed.lookup.name} in {changed.lookup.request.theme}"
+      answers.ChangedAnswer(changed) =>
+        "changes {changed.lookup.name} in {changed.lookup.request.theme}"
       catalog.Unusable(unusable) => unusable.problems.join("; ")
     }
   }
@@ -40,4 +44,52 @@ test "refuses links that dangle, loop or point into an optional theme" {
   expect audit([:link("light/16/brush.png", "brush.png")]) == "the link light/16/brush.png loops"
   expect audit([:link("light/16/brush.png", "../../contrast/16/brush.png")])
     == "the link light/16/brush.png points into an optional theme"
+}
+
+test "refuses the plan that comes from a catalog with lookups left out" {
+  var config = three_themes()
+  config.themes["ink"] = Theme { parents: ["contrast"] }
+  var survey = survey_of(config, ["ink/16/brush.png = a", "contrast/16/brush.png = a"])
+  for index in 0..survey.catalog.searches.size {
+    if survey.catalog.lookup(index).request.missing != [] { survey.catalog.searches[index] = [] }
+  }
+
+  changes = plan.make(survey).changes(survey)
+  expect changes == [:remove("ink/16/brush.png")]
+  expect approve(survey, changes) fails answers.ChangedAnswer { lookup }
+    and lookup.request == Request { theme: "ink", size: 16, scale: 1, missing: ["contrast"] }
+}
+
+test "refuses a link that the system would give up on, after the links to its folder" {
+  var lines: List<Text> = ["light/16 -> ../1", "40/brush.png = a", "light/32/edit.png = a"]
+  for n in 1..40 { lines.push("{n} -> {n + 1}") }
+  lines.push("40/edit.png = b")
+  survey = survey_of(three_themes(), lines.map(line => line[..]))
+  expect approve(survey, []) succeeds
+  expect approve(survey, [
+    :link("40/brush.png", "../light/32/edit.png"),
+  ]) fails answers.ChangedAnswer { .. }
+}
+
+fn is_changed(start: World, end: World, query: Query) -> Bool {
+  paths = model.paths_tried(start.config, query)
+  start.show(paths, query.missing) != end.show(paths, query.missing)
+}
+
+test "refuses just the removals that change one of the model's answers" (seed: u64) {
+  start = if seed % 2 == 0 { model.random_lineage(seed) } else { model.random_world(seed) }
+  var rng = random.new(seed), end = copy start, changes = List<Change>()
+  for _ in 0..2 {
+    path = rng.choice(start.files.keys()) else return
+    if start.links.any((link, _) => start.open(link, []) == path) { continue }
+    changes.push(:remove(path))
+    end = after(end, :remove(path))
+  }
+
+  _ = approve(survey_world(start), changes) catch answers.ChangedAnswer(changed) {
+    expect is_changed(start, end, query_of(changed.lookup))
+    return
+  }
+
+  expect not model.queries(start.config).any(query => is_changed(start, end, query))
 }

@@ -92,7 +92,7 @@ pub fn build(config: Config, tree: Tree, names: [Text], requests: [Request]) -> 
   Catalog { names, requests, icons: take finder.icons, searches }
 }
 
-fn check_usable(config: Config, tree: Tree) {
+pub fn check_usable(config: Config, tree: Tree) {
   // A misspelled theme would otherwise go unchecked, and a linked one could hide an optional theme.
   var problems = config.themes.keys()
     .filter(theme => not tree.is_folder(theme))

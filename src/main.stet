@@ -4,6 +4,7 @@ import cli
 import io
 import printf
 import system
+import ./answers
 import ./audit
 import ./catalog { Request }
 import ./config { Config, Measure }
@@ -145,7 +146,7 @@ fn main() -> u8 {
       explain.NoSuchFile(missing) => complain(2, ["the icon folder has no file {missing.path}"])
       config.Invalid(invalid) => complain(2, ["in the configuration, {invalid.message}"])
       catalog.Unusable(unusable) => complain(1, unusable.problems)
-      audit.ChangedAnswer(changed) =>
+      answers.ChangedAnswer(changed) =>
         complain(1, ["the check failed: {explain.describe(changed.lookup)} gives another picture"])
       disk.Stopped(stopped) => complain(1, [
         "{stopped.cause}",

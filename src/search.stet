@@ -6,6 +6,12 @@ import ./config { Config, Fallback, Measure }
 // configuration's themes and folders.
 pub data Place { name: Size, theme: Size, folder: Size }
 
+pub spec fn is_place(config: Config, name_count: Int, place: Place) -> Bool {
+  place.name < name_count
+    and place.theme < config.themes.size
+    and place.folder < config.folders.size
+}
+
 // Returns the name and then its shorter forms, as in edit-copy-all, edit-copy and edit.
 pub fn names_tried(config: Config, name: Str) -> List<Text> {
   var names: List<Text> = [name]
@@ -24,8 +30,18 @@ pub fn themes_tried(config: Config, theme: Str) -> List<Text> {
 // Returns the folders in the order they're tried, grouped into steps. The first step has the exact
 // size and then the scalable icons. Each later one has the folders of one nearby size and scale.
 fn size_steps(config: Config, size: Measure, scale: Measure) -> List<List<Size>> {
+  claim every step in result {
+    every folder in step { folder < config.folders.size }
+  }
+
   var exact = List<Size>(), scalable = List<Size>(), nearby = Map<Rank, List<Size>>()
   for index, folder in config.folders {
+    invariant every _, step in nearby {
+      every earlier in step { earlier < index }
+    }
+
+    invariant exact.all(earlier => earlier < index) and scalable.all(earlier => earlier < index)
+
     if folder.size is some(folder_size) {
       if folder_size == size and folder.scale == scale {
         exact.push(index)
@@ -38,7 +54,14 @@ fn size_steps(config: Config, size: Measure, scale: Measure) -> List<List<Size>>
   }
 
   var steps: List<List<Size>> = [exact + scalable]
-  for entry in nearby.entry_list().sorted_by(entry => entry.key) { steps.push(entry.value) }
+  for entry in nearby.entry_list().sorted_by(entry => entry.key) {
+    invariant every step in steps {
+      every folder in step { folder < config.folders.size }
+    }
+
+    steps.push(entry.value)
+  }
+
   steps
 }
 
@@ -91,6 +114,8 @@ pub fn route(
   scale: Measure,
   name_count: Size,
 ) -> List<Place> {
+  claim every place in result { is_place(config, name_count, place) }
+
   all_themes = config.themes.keys()
   steps = size_steps(config, size, scale)
   var places = List<(Progress, Place)>()

@@ -30,9 +30,9 @@ pub fn take_survey<E>(
   Survey { config, tree, catalog, pictures }
 }
 
-// Returns the picture that a lookup gives, or none if it finds nothing.
-pub fn Survey.answer(self, search: Size) -> Picture? {
-  @catalog.searches[search].first().map(id => @pictures[id])
+// The keys are the paths of regular files.
+pub fn Survey.pictures_by_file(self) -> Map<Text, Picture> {
+  Map.of(@ids(), id => (@catalog.icons[id].file, @pictures[id]))
 }
 
 pub fn Survey.ids(self) -> List<IconId> { List.filled_by(@catalog.icons.size, id => u32(id)) }

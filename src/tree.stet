@@ -51,6 +51,12 @@ pub fn Tree.follow(self, path: Str) -> Trail {
   Trail { end: here, visited }
 }
 
+// Returns the real path that a path leads to, if it leads anywhere in the tree.
+pub fn Tree.destination(self, path: Str) -> Text? {
+  trail = @follow(path) catch _ { return none }
+  take trail.end
+}
+
 fn parts_reversed(path: Str) -> List<Text> { path.split('/').map(part => "{part}").reversed() }
 
 pub fn Tree.is_folder(self, path: Str) -> Bool { path == "" or @nodes.get(path) is some(:folder) }
