@@ -36,6 +36,7 @@
   leads to or through stays as it is. Links to folders are followed.
 - A link that's absolute or leaves the icon folder is refused as a bad one. Folders named .git are
   skipped.
+- A listed folder whose path leads through links into another theme that's optional is refused too.
 - Each theme needs a real folder, and not a link. A listed size folder may be missing. Folders are
   never removed, and the preview names needed ones that end up empty, since git would drop them.
 - A picture is only said to have NO COPY if no file that stays in the icon folder has its bytes,

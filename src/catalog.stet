@@ -101,6 +101,18 @@ pub fn check_usable(config: Config, tree: Tree) {
     problems.push("the link {link.path} {link.fault.description}")
   }
 
+  // After a link to the top of the icon folder, the rest of a folder's path can name any theme.
+  if problems.is_empty() {
+    for theme, _ in config.themes {
+      for folder in config.folders {
+        path = "{theme}/{folder.path}"
+        if tree.link_fault(config, path) is some(:enters_optional) {
+          problems.push("the folder {path} points into an optional theme")
+        }
+      }
+    }
+  }
+
   if not problems.is_empty() { fail Unusable { problems } }
 }
 

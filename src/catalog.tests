@@ -1,4 +1,4 @@
-import ./config { Theme }
+import ./config { Folder, Theme }
 import ./fixtures { survey_world, three_themes, tree_of }
 import ./model { Query }
 
@@ -80,4 +80,12 @@ test "every lookup is there, and finds the model's files in the model's order" (
   }
 
   expect model.queries(world.config).all(query => not query.missing.is_empty() or listed.has(query))
+}
+
+test "refuses a folder that's reached through another optional theme, even if no link enters it" {
+  config = Config { ..three_themes(), folders: [Folder { path: "up/contrast", size: 16 }] }
+  expect listed(config, with_themes(["contrast/up -> .."])) succeeds
+  expect listed(config, with_themes(["light/up -> .."])) fails Unusable {
+    problems: ["the folder light/up/contrast points into an optional theme"],
+  }
 }

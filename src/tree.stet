@@ -70,7 +70,7 @@ pub fn Tree.bad_links(self, config: Config) -> List<BadLink> {
 }
 
 // A link may pass through no optional theme but the one that it's installed with.
-fn Tree.link_fault(self, config: Config, link: Str) -> LinkFault? {
+pub fn Tree.link_fault(self, config: Config, link: Str) -> LinkFault? {
   trail = @follow(link) catch fault { return fault }
   enters_optional = trail.visited.any(path => {
     top_folder(path) != top_folder(link) and config.is_optional(top_folder(path))
