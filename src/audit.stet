@@ -2,7 +2,9 @@
 // tree, follows every link, and repeats every lookup.
 import ./answers
 import ./catalog
+import ./config { Config }
 import ./plan { Change }
+import ./pruning { Picture }
 import ./snapshot { Snapshot }
 import ./survey { Survey }
 import ./tree { Tree }
@@ -20,7 +22,26 @@ pub fn approve(before: Survey, take changes: List<Change>) -> Approved {
     Snapshot.new(before.config, before.tree, pictures),
     Snapshot.new(before.config, after, pictures),
   )
+  for change in changes {
+    if change is :link(path, _) and not is_sound_link(before.config, after, pictures, path) {
+      fail catalog.Unusable {
+        problems: ["the new link {path} doesn't lead straight to a copy that's always installed"],
+      }
+    }
+  }
+
   Approved { changes }
+}
+
+// A new link is held to more than an old one: its text has to lead, through nothing but folders, to
+// a file that has the bytes of the one that it replaces, and isn't in any optional theme.
+fn is_sound_link(config: Config, after: Tree, pictures: Map<Text, Picture>, link: Str) -> Bool {
+  trail = after.follow(link) catch _ { return false }
+  after.nodes.get(trail.end) is some(:file(_))
+    and trail.visited.count(path => after.nodes.get(path) is some(:link(_))) == 1
+    and pictures.get(link) is some(picture)
+    and pictures.get(trail.end) == picture
+    and not config.is_optional(tree.top_folder(trail.end))
 }
 
 pub fn rehearse(take tree: Tree, changes: [Change]) -> Tree {

@@ -46,6 +46,25 @@ test "refuses links that dangle, loop or point into an optional theme" {
     == "the link light/16/brush.png points into an optional theme"
 }
 
+test "refuses a new link that keeps every answer, but breaks a rule for new links" {
+  survey = survey_of(three_themes(), [
+    "light/16/edit-copy.png = a",
+    "light/16/edit.png = b",
+    "light/32/edit.png = b",
+    "light/16/brush.png -> ../32/edit.png",
+    "contrast/16/edit.png = b",
+    "contrast/32/edit.png = b",
+  ])
+  expect approve(survey, [:link("light/16/edit.png", "../32/edit.png")]) succeeds
+  (path, target) = each(
+    ("light/16/edit.png", "edit-copy.png"),      // other bytes, where no lookup reaches them
+    ("light/16/edit.png", "brush.png"),          // a link
+    ("contrast/16/edit.png", "../32/edit.png"),  // its own optional theme
+  )
+  expect approve(survey, [:link(path, target)]) fails catalog.Unusable { problems }
+    and problems == ["the new link {path} doesn't lead straight to a copy that's always installed"]
+}
+
 test "refuses the plan that comes from a catalog with lookups left out" {
   var config = three_themes()
   config.themes["ink"] = Theme { parents: ["contrast"] }
