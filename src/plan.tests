@@ -6,7 +6,7 @@ import ./model { World }
 fn steps(lines: [Str], config: Config = three_themes()) -> List<Text> {
   survey = survey_of(config, lines)
   plan = make(survey)
-  plan.steps.map(id => match plan.fates[id] {
+  plan.steps().map(id => match plan.fates[id] {
     :removed(_) => "remove {survey.path(id)}"
     :linked(_, target) => "link {survey.path(id)} to {survey.path(target)}"
     :kept(_, _) => panic("a step changes its icon")

@@ -38,7 +38,7 @@ fn section(title: Str, lines: [Text]) -> List<Text> {
 }
 
 fn steps(survey: Survey, plan: Plan, lost: Set<Picture>) -> List<Text> {
-  plan.steps.map(id => {
+  plan.steps().map(id => {
     is_last_copy = not survey.is_link(id) and lost.has(survey.pictures[id])
     match plan.fates[id] {
       :removed(some(stand_in)) => "remove {survey.path(id)}: {survey.path(stand_in)} stands in"
@@ -99,12 +99,11 @@ pub fn totals(survey: Survey, plan: Plan, is_done: Bool) -> List<Text> {
   unanswered = survey.catalog.searches.count(search => search.is_empty())
   checked =
     "Checked {lookups.with_noun("lookup")}, of which {unanswered.with_commas()} found nothing."
-  if plan.steps.is_empty() { return [checked, "There's nothing to slim."] }
+  if plan.steps().is_empty() { return [checked, "There's nothing to slim."] }
 
-  removed = plan.fates.count(fate => fate is :removed(_))
-  linked = (plan.steps.size - removed).with_commas()
-  icons = "{removed.with_commas()} of {plan.fates.size.with_noun("icon")}"
-  saved = plan.steps.sum(id => bytes_saved(survey, plan, id))
+  linked = plan.links.size.with_commas()
+  icons = "{plan.removals.size.with_commas()} of {plan.fates.size.with_noun("icon")}"
+  saved = plan.steps().sum(id => bytes_saved(survey, plan, id))
   total = survey.ids().sum(id => survey.size(id))
   percent = if total == 0 { 0 } else { saved * 100 / total }
   saving = "saving {saved.with_commas()} of {total.with_noun("byte")} ({percent}%)"

@@ -1,11 +1,20 @@
 // All that's known about an icon folder at one moment.
-import ./catalog { Catalog, IconId }
+import ./catalog { Catalog, Icon, IconId }
 import ./config { Config }
 import ./pruning { Picture }
 import ./tree { Tree, top_folder }
 
-// `pictures` has an entry for each of the catalog's icons.
-pub data Survey { config: Config, tree: Tree, catalog: Catalog, pictures: List<Picture> }
+// `pictures` and `dependents` have an entry for each of the catalog's icons.
+pub data Survey {
+  config: Config,
+  tree: Tree,
+  catalog: Catalog,
+  pictures: List<Picture>,
+  dependents: List<List<Dependent>>,
+} where pictures.size == catalog.icons.size and dependents.size == catalog.icons.size
+
+// A link that leads to an icon or through it. It has an id if it's an icon itself.
+pub data Dependent { path: Text, id: IconId? }
 
 // Numbers pictures by their whole contents, so that no hash has to be trusted.
 pub type Gallery { numbers: Map<List<u8>, Picture> = Map() }
@@ -27,7 +36,23 @@ pub fn take_survey<E>(
 ) -> Survey {
   catalog = catalog.listed(config, tree)
   pictures = catalog.icons.map(icon => picture_in(icon.file))
-  Survey { config, tree, catalog, pictures }
+  dependents = find_dependents(tree, catalog.icons)
+  Survey { config, tree, catalog, pictures, dependents }
+}
+
+fn find_dependents(tree: Tree, icons: [Icon]) -> List<List<Dependent>> {
+  var ids = Map<Text, IconId>(), dependents = List.filled(icons.size, List<Dependent>())
+  for id, icon in icons { ids[icon.path] = u32(id) }
+  for link in tree.links() {
+    trail = tree.follow(link) catch _ { panic("the catalog has refused any bad link") }
+    for path in trail.visited {
+      if path != link and ids.get(path) is some(id) {
+        dependents[id].push(Dependent { path: link, id: ids.get(link) })
+      }
+    }
+  }
+
+  dependents
 }
 
 // The keys are the paths of regular files.
