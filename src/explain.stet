@@ -1,7 +1,8 @@
 // Says why each file meets its fate.
 import ./catalog { IconId, Lookup }
 import ./linking { Obstacle }
-import ./plan { Hold, Plan }
+import ./plan { Plan }
+import ./removing { Hold }
 import ./survey { Survey }
 import ./tree
 

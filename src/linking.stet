@@ -1,5 +1,8 @@
 // Decides which of the files that have to stay, and that have the same bytes, become links.
 import ./catalog { IconId }
+import ./pruning { Picture, Pruning }
+import ./removing { is_gone, stays_linked_from }
+import ./survey { Survey }
 import ./tree
 
 pub data Twin {
@@ -31,16 +34,139 @@ pub fn choose_target(twins: [Twin]) -> Size? {
     else twins.find_where(twin => not twin.is_optional)
 }
 
-// `target` is what `choose_target` gave for these twins.
-pub fn verdict(twins: [Twin], target: Size?, at: Size) -> Verdict {
-  if twins.size == 1 { return :keep(:only_copy) }
-  if target == at { return :keep(:chosen_target) }
-  twin = twins[at]
-  other = twins[target else return :keep(:all_optional(twins[if at == 0 { 1 } else { 0 }].id))]
-  if twin.dependent is some(link) { return :keep(:has_dependent(other.id, link)) }
-  if tree.relative_target(twin.path, other.path).size >= twin.size {
-    return :keep(:too_small(other.id))
+// `twin` is one of `twins`, and `target` is what `choose_target` gave for them.
+pub fn verdict(twins: [Twin], target: Size?, twin: Twin) -> Verdict {
+  another = twins.first_where(other => other.id != twin.id) else return :keep(:only_copy)
+  chosen = twins[target else return :keep(:all_optional(another.id))]
+  if chosen.id == twin.id { return :keep(:chosen_target) }
+  if twin.dependent is some(link) { return :keep(:has_dependent(chosen.id, link)) }
+  if tree.relative_target(twin.path, chosen.path).size >= twin.size {
+    return :keep(:too_small(chosen.id))
   }
 
-  :link_to(other.id)
+  :link_to(chosen.id)
+}
+
+// The icon is a regular file, and isn't removed.
+spec fn is_file_left(survey: Survey, removals: [IconId], id: Int) -> Bool {
+  survey.catalog.icons.get(id) is some(icon)
+    and icon.file == icon.path
+    and not removals.any(gone => gone == id)
+}
+
+spec fn are_twins(survey: Survey, removals: [IconId], id: Int, other: Int) -> Bool {
+  id != other
+    and is_file_left(survey, removals, id)
+    and is_file_left(survey, removals, other)
+    and survey.pictures.get(id) == survey.pictures.get(other)
+}
+
+pub spec fn may_link(survey: Survey, removals: [IconId], id: IconId, target: IconId) -> Bool {
+  are_twins(survey, removals, id, target)
+    and not survey.is_optional(target)
+    and every link in survey.dependents[id] { is_gone(link, removals) }
+}
+
+pub spec fn Obstacle.is_true(self, survey: Survey, removals: [IconId], id: IconId) -> Bool {
+  match self {
+    :already_a_link => survey.catalog.icons.get(id) is some(icon) and icon.file != icon.path
+    :only_copy => every other: IconId { not are_twins(survey, removals, id, other) }
+    :chosen_target => is_file_left(survey, removals, id) and not survey.is_optional(id)
+    :all_optional(twin) => are_twins(survey, removals, id, twin)
+      and survey.is_optional(id)
+      and every other: IconId {
+        if are_twins(survey, removals, id, other) { survey.is_optional(other) }
+      }
+    :has_dependent(twin, link) =>
+      are_twins(survey, removals, id, twin) and stays_linked_from(survey, removals, id, link)
+    :too_small(twin) => are_twins(survey, removals, id, twin)
+  }
+}
+
+spec fn Twin.is_true(self, survey: Survey, removals: [IconId]) -> Bool {
+  is_file_left(survey, removals, @id)
+    and @is_optional == survey.is_optional(@id)
+    and match @dependent {
+      some(link) => stays_linked_from(survey, removals, @id, link)
+      none => every link in survey.dependents[@id] { is_gone(link, removals) }
+    }
+}
+
+fn twin_of(survey: Survey, pruned: Pruning, id: IconId) -> Twin {
+  claim result.id == id
+  claim if is_file_left(survey, pruned.removals, id) { result.is_true(survey, pruned.removals) }
+
+  Twin {
+    id,
+    path: survey.path(id),
+    size: survey.size(id),
+    is_optional: survey.is_optional(id),
+    dependent: removing.dependent(survey, pruned, id)?.path,
+  }
+}
+
+// By picture, the files that aren't removed, best first, and the one that they link to.
+pub type Groups { twins: Map<Picture, List<Twin>>, targets: Map<Picture, Size?> }
+
+pub spec fn Groups.is_true(self, survey: Survey, removals: [IconId]) -> Bool {
+  only_has_twins(@twins, survey, removals)
+    and (every id: IconId { is_grouped(@twins, survey, removals, id) })
+    and every picture, twins in @twins {
+      @targets.has(picture) and @targets[picture] == choose_target(twins)
+    }
+}
+
+spec fn only_has_twins(
+  groups: Map<Picture, List<Twin>>,
+  survey: Survey,
+  removals: [IconId],
+) -> Bool {
+  every picture, twins in groups {
+    every twin in twins {
+      twin.is_true(survey, removals) and survey.pictures[twin.id] == picture
+    }
+  }
+}
+
+spec fn is_grouped(
+  groups: Map<Picture, List<Twin>>,
+  survey: Survey,
+  removals: [IconId],
+  id: IconId,
+) -> Bool {
+  if is_file_left(survey, removals, id) {
+    groups.get(survey.pictures[id]) is some(twins) and any twin in twins { twin.id == id }
+  } else {
+    true
+  }
+}
+
+pub fn Groups.new(survey: Survey, pruned: Pruning, ranking: [IconId]) -> Groups {
+  proved require every id: IconId { ranking.has(id) == (id < survey.catalog.icons.size) }
+  claim result.is_true(survey, pruned.removals)
+
+  var groups = Map<Picture, List<Twin>>(), targets = Map<Picture, Size?>()
+  for at, id in reverse ranking {
+    invariant only_has_twins(groups, survey, pruned.removals)
+    invariant every done in ranking[at..] { is_grouped(groups, survey, pruned.removals, done) }
+
+    if pruned.is_removed[id] or survey.is_link(id) { continue }
+    groups.get_or_insert(survey.pictures[id], []).push(twin_of(survey, pruned, id))
+  }
+
+  for picture, twins in groups { targets[picture] = choose_target(twins) }
+  Groups { twins: groups, targets }
+}
+
+// Decides whether an icon that isn't removed becomes a link.
+pub fn Groups.verdict(self, survey: Survey, pruned: Pruning, id: IconId) -> Verdict {
+  proved require @is_true(survey, pruned.removals) and not pruned.removals.has(id)
+  claim match result {
+    :link_to(target) => may_link(survey, pruned.removals, id, target)
+    :keep(obstacle) => obstacle.is_true(survey, pruned.removals, id)
+  }
+
+  if survey.is_link(id) { return :keep(:already_a_link) }
+  picture = survey.pictures[id]
+  verdict(@twins[picture], @targets[picture], twin_of(survey, pruned, id))
 }

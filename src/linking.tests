@@ -3,7 +3,7 @@ fn twin(id: IconId, path: Str, size: Size = 100, dependent: Text? = none) -> Twi
 }
 
 fn verdicts(twins: [Twin]) -> List<Verdict> {
-  List.filled_by(twins.size, at => verdict(twins, choose_target(twins), at))
+  twins.map(twin => verdict(twins, choose_target(twins), twin))
 }
 
 test "twins link to the first that isn't optional" {

@@ -1,0 +1,85 @@
+// Chooses the icons to remove, in an order that keeps every answer and leaves no link dangling.
+import ./catalog { IconId }
+import ./pruning { Need, Pruning }
+import ./survey { Dependent, Survey }
+
+// Why an icon can't be removed.
+pub type Hold = needed(Need) | linked_from(path: Text)
+
+// An icon is only removed after every link that leads to it or through it.
+pub spec fn leaves_no_link_dangling(survey: Survey, removals: [IconId]) -> Bool {
+  every at, id in removals {
+    survey.dependents.get(id) is some(links)
+      and every link in links { is_gone(link, removals[..at]) }
+  }
+}
+
+pub spec fn is_gone(link: Dependent, removals: [IconId]) -> Bool {
+  link.id is some(id) and removals.has(id)
+}
+
+pub spec fn Hold.is_true(self, survey: Survey, removals: [IconId], id: IconId) -> Bool {
+  match self {
+    :needed(need) => need.is_true(survey.catalog.searches, survey.pictures, removals, id)
+    :linked_from(path) => stays_linked_from(survey, removals, id, path)
+  }
+}
+
+pub spec fn stays_linked_from(survey: Survey, removals: [IconId], id: IconId, path: Str) -> Bool {
+  survey.dependents.get(id) is some(links)
+    and any link in links { link.path == path and not is_gone(link, removals) }
+}
+
+// Returns a link that depends on the icon and hasn't been removed.
+pub fn dependent(survey: Survey, pruned: Pruning, id: IconId) -> Dependent? {
+  claim (result is none) == every link in survey.dependents[id] { is_gone(link, pruned.removals) }
+  claim if result is some(link) { stays_linked_from(survey, pruned.removals, id, link.path) }
+
+  survey.dependents[id].first_where(link => not (link.id is some(own) and pruned.is_removed[own]))
+}
+
+// Removes icons until no more can go. The next is always the first in `ranked` that can go, so a
+// run that picks up after an interruption reaches the same end.
+pub fn remove_all(survey: Survey, ranked: [IconId]) -> Pruning {
+  claim result.searches == survey.catalog.searches and result.pictures == survey.pictures
+  claim leaves_no_link_dangling(survey, result.removals)
+
+  var pruned = Pruning.new(survey.catalog.searches, survey.pictures)
+  var untried = Heap.of(List.filled_by(ranked.size, rank => rank), (a, b) => a < b)
+  var waiting_for = List.filled(ranked.size, List<Int>())
+  while untried.pop((a, b) => a < b) is some(rank) {
+    id = ranked[rank]
+    if dependent(survey, pruned, id) is some(link) {
+      if link.id is some(blocker) { waiting_for[blocker].push(rank) }
+    } else if pruned.remove_unless_needed(id) is some(need) {
+      // It may only be needed to hide that fallback, which may yet go itself.
+      if need.fallback is some(blocker) { waiting_for[blocker].push(rank) }
+    } else {
+      for freed in waiting_for[id] { untried.push(freed, (a, b) => a < b) }
+    }
+  }
+
+  pruned
+}
+
+// Returns, for each icon, what now answers a lookup that it used to, directly or through a link.
+pub fn find_stand_ins(survey: Survey, pruned: Pruning) -> List<IconId?> {
+  var direct: List<IconId?> = List.filled(survey.pictures.size, none)
+  for index, search in reverse pruned.searches {
+    if search.first() is some(id) { direct[id] = pruned.answer(index) }
+  }
+
+  List.filled_by(direct.size, id => {
+    direct[id] else survey.dependents[id].filter_map(link => direct[try link.id]).first()
+  })
+}
+
+// This is worked out afresh, so that it describes the tree as the plan leaves it.
+pub fn hold(survey: Survey, pruned: Pruning, id: IconId) -> Hold {
+  proved require pruned.searches == survey.catalog.searches and pruned.pictures == survey.pictures
+  claim result.is_true(survey, pruned.removals, id)
+
+  if pruned.need(id) is some(need) { return :needed(need) }
+  link = dependent(survey, pruned, id) else panic("an icon that nothing holds has been removed")
+  :linked_from(link.path)
+}
