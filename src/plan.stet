@@ -22,6 +22,13 @@ pub type Change = remove(path: Text) | link(path: Text, target: Text)
 pub fn Plan.changes(self, survey: Survey) -> List<Change> {
   claim result.size == @removals.size + @links.size
   claim every at, id in @removals { result[at] is :remove(path) and path == survey.path(id) }
+  claim every at, id in @links {
+    result[@removals.size + at] is :link(path, text)
+      and path == survey.path(id)
+      and @fates[id] is :linked(_, target)
+      and (not tree.never_climbs(survey.path(target))
+        or tree.named_by(tree.above(path), text) == survey.path(target).bytes)
+  }
 
   removals: List<Change> = @removals.map(id => :remove(survey.path(id)))
   links: List<Change> = @links.map(id => {

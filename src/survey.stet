@@ -18,10 +18,15 @@ pub data Dependent { path: Text, id: IconId? }
 
 // Numbers pictures by their whole contents, so that no hash has to be trusted.
 pub type Gallery { numbers: Map<List<u8>, Picture> = Map() }
+  claim every at, entry in @numbers.entry_list() { entry.value == at }
 
 pub fn Gallery.new() -> Gallery { Gallery {} }
 
 pub fn Gallery.number(edit self, take contents: List<u8>) -> Picture {
+  // These bytes have this number from now on, and no others do.
+  claim every other: List<u8> { (@numbers.get(other) == result) == (other == old contents) }
+  claim every known, picture in old @numbers { @numbers.get(known) == picture }
+
   next = @numbers.size
   @numbers.get_or_insert(contents, next)
 }
