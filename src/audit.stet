@@ -14,6 +14,8 @@ pub type Approved { pub readonly changes: List<Change> }
 
 // Fails with `catalog.Unusable` if the changes leave a bad link.
 pub fn approve(before: Survey, take changes: List<Change>) -> Approved {
+  claim if succeeds { result.changes == old changes }
+
   after = rehearse(before.tree, changes)
   catalog.check_usable(before.config, after)
   pictures = before.pictures_by_file()

@@ -90,6 +90,14 @@ test "refuses a link that the system would give up on, after the links to its fo
   ]) fails answers.ChangedAnswer { .. }
 }
 
+test "a second survey shows a file that was edited in place" {
+  before = survey_of(three_themes(), ["light/16/brush.png = a", "light/32/brush.png = a"])
+  edited = survey_of(three_themes(), ["light/16/brush.png = a", "light/32/brush.png = b"])
+  expect compare(before, before) succeeds
+  expect compare(before, edited) fails answers.ChangedAnswer { lookup }
+    and lookup.request == Request { theme: "light", size: 32, scale: 1 }
+}
+
 fn is_changed(start: World, end: World, query: Query) -> Bool {
   paths = model.paths_tried(start.config, query)
   start.show(paths, query.missing) != end.show(paths, query.missing)

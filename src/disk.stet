@@ -21,6 +21,10 @@ pub data Stopped { done: Size, cause: io.Error }
 // Lists everything but git's own files. Links outside the themes count too, since one of them may
 // point to an icon.
 pub fn scan(folder: io.Folder) -> Scan {
+  claim if succeeds {
+    every draft in result.drafts { draft == draft_beside(draft) }
+  }
+
   var nodes = Map<Text, Node>(), stats = Map<Text, system.Stat>(), drafts = List<Text>()
   for entry in folder.walk("", path => path != ".git" and not path.ends_with("/.git")) {
     if entry.stat.kind == :link and entry.name == draft_beside(entry.name) {
@@ -60,9 +64,24 @@ pub fn find_losses(
 // Each change is durable before the next begins, since a removal may only be safe after an earlier
 // one. The sync at the start covers the last change of a run that was killed.
 pub fn apply(folder: io.Folder, scan: Scan, approved: Approved) {
+  // The approved changes are made once each and in order, and none follows a failure.
+  claim before make(_, _, change) {
+    approved.changes.get(make.calls.size) == change
+      and make never failed
+      and io.Folder.sync_tree returned _
+  }
+
+  claim if succeeds {
+    make.calls.size == approved.changes.size and make never failed
+  }
+
+  // Nothing else is written, apart from clearing away old drafts.
+  claim never uses files except [make, remove_draft, io.Folder.sync_tree]
+  claim before remove_draft(_, draft) { scan.drafts.has(draft) }
+
   var done: Size = 0
   {
-    for draft in scan.drafts { folder.remove(draft) }
+    for draft in scan.drafts { remove_draft(folder, draft) }
     folder.sync_tree()
     for change in approved.changes {
       make(folder, scan, change)
@@ -73,7 +92,47 @@ pub fn apply(folder: io.Folder, scan: Scan, approved: Approved) {
   }
 }
 
+fn remove_draft(folder: io.Folder, draft: Str) {
+  claim never uses files except [io.Folder.remove]
+  claim before io.Folder.remove(_, path, _) { path == draft }
+
+  folder.remove(draft)
+}
+
 fn make(folder: io.Folder, scan: Scan, change: Change) {
+  claim never uses files except [
+    files.read,
+    io.Folder.remove,
+    io.Folder.rename,
+    file_details.make_symlink_below,
+  ]
+  claim before io.Folder.remove(_, removed, durable) {
+    durable and match change {
+      :remove(path) => removed == path and check_unchanged(path: path) returned _
+      :link(path, _) => removed == draft_beside(path)
+    }
+  }
+
+  claim before file_details.make_symlink_below(_, at, text) {
+    change is :link(path, target) and at == draft_beside(path) and text == target
+  }
+
+  claim before io.Folder.rename(_, from, to, durable, into) {
+    change is :link(path, _)
+      and to == path
+      and durable
+      and into is none
+      and file_details.make_symlink_below(at: from) returned _
+      and check_unchanged(path: path) returned _
+  }
+
+  claim if succeeds {
+    match change {
+      :remove(_) => io.Folder.remove returned _
+      :link(_, _) => io.Folder.rename returned _
+    }
+  }
+
   match change {
     :remove(path) => {
       check_unchanged(folder, scan, path)

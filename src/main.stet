@@ -41,6 +41,19 @@ Wanted is cli.Cli { without as "--without THEME" }
 // Nothing is written except by `disk.apply`, which only takes changes that passed the audit.
 claim never uses files except [files.read, disk.apply, io.Folder.open_to_edit, io.Folder.lock]
 
+// What it's given are the changes of a plan that was made for this scan, and has been previewed.
+claim before disk.apply(_, scan, approved) {
+  any disk.read_survey(_, scanned, _, _) returned surveyed {
+    identical(scanned, scan) and any plan.make(planned_for) returned made {
+      identical(planned_for, surveyed)
+        and approved.changes == made.changes(surveyed)
+        and any report.preview(_, previewed, _) returned lines {
+          previewed == made and print(lines) called
+        }
+    }
+  }
+}
+
 data BadArgument { message: Text }
 
 fn read_config(folder: io.Folder, named: cli.File?) -> Config {
@@ -51,6 +64,8 @@ fn read_config(folder: io.Folder, named: cli.File?) -> Config {
 
 // The lock waits for any `apply` to finish.
 fn preview(options: Options, icons: Path) {
+  claim before print(_) { audit.approve returned _ }
+
   folder = io.Folder.open_to_read(icons)
   _lock = folder.lock(shared: true)
   config = read_config(folder, options.config)
@@ -63,6 +78,10 @@ fn preview(options: Options, icons: Path) {
 }
 
 fn apply(options: Options, icons: Path) {
+  claim if succeeds {
+    after disk.apply(_, _, _) returned _ { audit.compare returned _ }
+  }
+
   folder = io.Folder.open_to_edit(icons)
   _lock = folder.lock()
   config = read_config(folder, options.config)
