@@ -1,0 +1,151 @@
+#!/usr/bin/env python3
+"""Tries the built program on random folders with odd links, and lets the system be the judge.
+
+The planner and the audit both follow links by the program's own rules, so only the real system can
+show that those are wrong. Here the optional theme really is taken away.
+"""
+import contextlib
+import itertools
+import json
+import os
+import random
+import re
+import shutil
+import subprocess
+
+PROGRAM = os.environ["PROGRAM"]
+LINEAGES = {
+    "light": ["light"],
+    "contrast": ["contrast", "light"],
+    "dark": ["dark", "contrast", "light"],
+}
+SIZES = ["16", "32"]
+FILES = ["pen.png", "nib.png", "unlisted.png"]
+CONFIG = {
+    "themes": {
+        theme: {"parents": lineage[1:2], "optional": theme == "contrast"}
+        for theme, lineage in LINEAGES.items()
+    },
+    "names": ["pen", "nib"],
+    "sizes": [16, 32],
+    "scales": [1],
+    "folders": [{"path": size, "size": int(size)} for size in SIZES],
+    "extensions": ["png"],
+    "order": ["size", "theme"],
+}
+
+
+def odd_target(rng, link, parts):
+    """Returns a way from the link to the parts, which may take a detour or go astray."""
+    way = [".."] * link.count("/") + parts
+    for _ in range(rng.randrange(3)):
+        detour = rng.choice([["."], [""], [".."], [rng.choice([*LINEAGES, *SIZES]), ".."]])
+        at = rng.randrange(1, len(way) + 1)
+        way[at:at] = detour
+    return "/".join(way)
+
+
+def make_icons(rng):
+    for theme, size in itertools.product(LINEAGES, SIZES):
+        folder = f"{theme}/{size}"
+        os.makedirs(f"icons/{theme}", exist_ok=True)
+        if rng.random() < 0.2:
+            parts = [rng.choice(list(LINEAGES)), rng.choice(SIZES)]
+            os.symlink(odd_target(rng, folder, parts), f"icons/{folder}")
+            continue
+        os.mkdir(f"icons/{folder}")
+        for path in (f"{folder}/{name}" for name in FILES):
+            if rng.random() < 0.3:
+                parts = [rng.choice(list(LINEAGES)), rng.choice(SIZES), rng.choice(FILES)]
+                os.symlink(odd_target(rng, path, parts), f"icons/{path}")
+            elif rng.random() < 0.8:
+                with open(f"icons/{path}", "w") as file:
+                    file.write(rng.choice("aab") * 100)
+    with open("icons/iconslim.json", "w") as file:
+        json.dump(CONFIG, file)
+
+
+def read(path):
+    with open(f"icons/{path}") as file:
+        return file.read()
+
+
+def entries():
+    """Returns what each file and link holds."""
+    found = {}
+    for folder, folders, files in os.walk("icons"):
+        for path in (os.path.join(folder, name) for name in folders + files):
+            if os.path.islink(path):
+                found[path[6:]] = ("link", os.readlink(path))
+            elif os.path.isfile(path):
+                found[path[6:]] = ("file", read(path[6:]))
+    return found
+
+
+@contextlib.contextmanager
+def without_contrast():
+    os.rename("icons/contrast", "uninstalled")
+    yield
+    os.rename("uninstalled", "icons/contrast")
+
+
+def broken_links():
+    links = [path for path, (kind, _) in entries().items() if kind == "link"]
+    return {link for link in links if not os.path.exists(f"icons/{link}")}
+
+
+def bad_links():
+    with without_contrast():
+        needing_contrast = broken_links()
+    return broken_links() | needing_contrast
+
+
+def installed_answers():
+    found = []
+    for theme, sizes, name in itertools.product(LINEAGES, [SIZES, SIZES[::-1]], FILES[:2]):
+        if os.path.isdir(f"icons/{theme}"):
+            paths = (f"{parent}/{size}/{name}" for parent in LINEAGES[theme] for size in sizes)
+            found.append(next((read(p) for p in paths if os.path.exists(f"icons/{p}")), None))
+    return found
+
+
+def answers():
+    with without_contrast():
+        fewer = installed_answers()
+    return installed_answers(), fewer
+
+
+def run(command):
+    return subprocess.run([PROGRAM, command, "icons"], capture_output=True, text=True)
+
+
+def try_folder(seed):
+    """Returns the numbers of bad links and of changes."""
+    make_icons(random.Random(seed))
+    bad_count = 0
+    while bad := bad_links():
+        before = entries()
+        refusal = run("apply")
+        assert refusal.returncode == 1 and entries() == before, seed
+        assert set(re.findall(r"the link (\S+)", refusal.stderr)) == bad, (seed, refusal.stderr)
+        bad_count += len(bad)
+        for link in bad:
+            os.remove(f"icons/{link}")
+
+    before, expected = entries(), answers()
+    preview = run("plan")
+    assert preview.returncode == 0 and entries() == before, (seed, preview.stderr)
+    assert run("apply").returncode == 0, seed
+    after = entries()
+    assert answers() == expected and not bad_links(), seed
+
+    changed = {path for path in before | after if before.get(path) != after.get(path)}
+    named = re.findall(r"^  (?:remove|link  ) ([^ :]+)", preview.stdout, re.MULTILINE)
+    assert sorted(named) == sorted(changed), seed
+    shutil.rmtree("icons")
+    return bad_count, len(changed)
+
+
+bad_count, change_count = map(sum, zip(*map(try_folder, range(300))))
+print(f"{bad_count} bad links were refused, and {change_count} changes were made")
+assert bad_count > 300 and change_count > 300
