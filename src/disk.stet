@@ -50,14 +50,9 @@ pub fn read_survey(folder: io.Folder, scan: Scan, config: Config, edit gallery: 
 }
 
 // A file that we may not read isn't known to be a copy, so it doesn't silence a warning.
-pub fn find_losses(
-  folder: io.Folder,
-  survey: Survey,
-  plan: Plan,
-  gallery: Gallery,
-) -> Set<Picture> {
+pub fn find_losses(folder: io.Folder, survey: Survey, plan: Plan) -> Set<Picture> {
   losses.find(survey, plan, path => {
-    gallery.find(folder.read(path) catch io.Error { reason: :denied, .. } { return none })
+    some(folder.read(path) catch io.Error { reason: :denied, .. } { return none })
   })
 }
 

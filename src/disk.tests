@@ -55,7 +55,7 @@ test "a file that may not be read doesn't count as a copy, and doesn't stop the 
   folder.save("private.png", "hidden")
   var gallery = Gallery.new()
   survey = read_survey(folder, scan(folder), three_themes(), edit gallery)
-  expect find_losses(folder, survey, plan.make(survey), gallery).is_empty()
+  expect find_losses(folder, survey, plan.make(survey)).is_empty()
   file_details.chmod("icons/private.png", 0)
-  expect find_losses(folder, survey, plan.make(survey), gallery).size == 1
+  expect find_losses(folder, survey, plan.make(survey)).size == 1
 }

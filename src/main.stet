@@ -62,18 +62,23 @@ fn read_config(folder: io.Folder, named: cli.File?) -> Config {
   )
 }
 
+// The gallery holds every picture's bytes, so it's dropped before planning begins.
+fn read_survey(options: Options, folder: io.Folder) -> Survey {
+  config = read_config(folder, options.config)
+  var gallery = Gallery.new()
+  disk.read_survey(folder, disk.scan(folder), config, edit gallery)
+}
+
 // The lock waits for any `apply` to finish.
 fn preview(options: Options, icons: Path) {
   claim before print(_) { audit.approve returned _ }
 
   folder = io.Folder.open_to_read(icons)
   _lock = folder.lock(shared: true)
-  config = read_config(folder, options.config)
-  var gallery = Gallery.new()
-  survey = disk.read_survey(folder, disk.scan(folder), config, edit gallery)
+  survey = read_survey(options, folder)
   plan = plan.make(survey)
   _ = audit.approve(survey, plan.changes(survey))
-  lost = disk.find_losses(folder, survey, plan, gallery)
+  lost = disk.find_losses(folder, survey, plan)
   print(report.preview(survey, plan, lost) + report.totals(survey, plan, is_done: false))
 }
 
@@ -90,7 +95,7 @@ fn apply(options: Options, icons: Path) {
   before = disk.read_survey(folder, scan, config, edit gallery)
   plan = plan.make(before)
   approved = audit.approve(before, plan.changes(before))
-  print(report.preview(before, plan, disk.find_losses(folder, before, plan, gallery)))
+  print(report.preview(before, plan, disk.find_losses(folder, before, plan)))
   disk.apply(folder, scan, approved)
 
   // This catches a disk that doesn't behave as the rehearsal did, or an edit made meanwhile.
@@ -105,9 +110,7 @@ fn apply(options: Options, icons: Path) {
 fn say_why(options: Options, icons: Path, files: [Text]) {
   folder = io.Folder.open_to_read(icons)
   _lock = folder.lock(shared: true)
-  config = read_config(folder, options.config)
-  var gallery = Gallery.new()
-  survey = disk.read_survey(folder, disk.scan(folder), config, edit gallery)
+  survey = read_survey(options, folder)
   plan = plan.make(survey)
   print(files.flat_map(path => explain.file(survey, plan, path)))
 }

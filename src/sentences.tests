@@ -213,12 +213,7 @@ fn section(preview: [Text], title: Str) -> List<Text> {
 test "the preview names just what changes, and all that it says is true" (seed: u64) {
   run = run(model.random_world(seed))
   (start, end, survey) = (run.start, run.end, run.survey)
-  lost = losses.find(survey, run.plan, path => {
-    survey.ids()
-      .first_where(id => start.show([survey.path(id)], []) == start.files.get(path))
-      .map(id => survey.pictures[id])
-  })
-
+  lost = losses.find(survey, run.plan, path => some(copy start.files[path].bytes))
   preview = report.preview(survey, run.plan, lost)
   changed = run.paths().filter(path => end.size(path) != start.size(path))
   expect section(preview, "Changes").map(line => run.expect_change(line)).sorted()

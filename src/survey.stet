@@ -31,9 +31,6 @@ pub fn Gallery.number(edit self, take contents: List<u8>) -> Picture {
   @numbers.get_or_insert(contents, next)
 }
 
-// Returns none for a picture that hasn't been numbered.
-pub fn Gallery.find(self, contents: [u8]) -> Picture? { @numbers.get(contents) }
-
 pub fn take_survey<E>(
   config: Config,
   take tree: Tree,
