@@ -54,6 +54,7 @@ spec fn is_file_left(survey: Survey, removals: [IconId], id: Int) -> Bool {
     and not removals.any(gone => gone == id)
 }
 
+// They are two regular files with the same picture, and neither is removed.
 spec fn are_twins(survey: Survey, removals: [IconId], id: Int, other: Int) -> Bool {
   id != other
     and is_file_left(survey, removals, id)
@@ -61,12 +62,14 @@ spec fn are_twins(survey: Survey, removals: [IconId], id: Int, other: Int) -> Bo
     and survey.pictures.get(id) == survey.pictures.get(other)
 }
 
+// The target is a twin that's always installed, and no link that stays leads through the new one.
 pub spec fn may_link(survey: Survey, removals: [IconId], id: IconId, target: IconId) -> Bool {
   are_twins(survey, removals, id, target)
     and not survey.is_optional(target)
     and every link in survey.dependents[id] { is_gone(link, removals) }
 }
 
+// The sizes behind `too_small` are only tested.
 pub spec fn Obstacle.is_true(self, survey: Survey, removals: [IconId], id: IconId) -> Bool {
   match self {
     :already_a_link => survey.catalog.icons.get(id) is some(icon) and icon.file != icon.path

@@ -20,6 +20,7 @@ pub fn Plan.steps(self) -> List<IconId> { @removals + @links }
 pub type Change = remove(path: Text) | link(path: Text, target: Text)
 
 pub fn Plan.changes(self, survey: Survey) -> List<Change> {
+  // The removals come first, and then the links, each with a text that names its target.
   claim result.size == @removals.size + @links.size
   claim every at, id in @removals { result[at] is :remove(path) and path == survey.path(id) }
   claim every at, id in @links {
@@ -53,6 +54,8 @@ spec fn Fate.is_true(self, survey: Survey, removals: [IconId], id: IconId) -> Bo
 pub fn make(survey: Survey) -> Plan {
   claim pruning.keeps_answers(survey.catalog.searches, survey.pictures, result.removals)
   claim removing.leaves_no_link_dangling(survey, result.removals)
+
+  // Each icon has a fate, whose reasons are true, and the links are just those that the fates name.
   claim result.fates.size == survey.catalog.icons.size
   claim every id: IconId {
     if result.fates.get(id) is some(fate) { fate.is_true(survey, result.removals, id) }
@@ -62,6 +65,7 @@ pub fn make(survey: Survey) -> Plan {
     result.links.has(id) == (result.fates.get(id) is some(:linked(_, _)))
   }
 
+  // A target stays as it is. It has the same picture as its links, so they change no lookup.
   claim every fate in result.fates {
     if fate is :linked(_, target) { result.fates.get(target) is some(:kept(_, :chosen_target)) }
   }

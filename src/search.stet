@@ -54,13 +54,7 @@ fn size_steps(config: Config, size: Measure, scale: Measure) -> List<List<Size>>
   }
 
   var steps: List<List<Size>> = [exact + scalable]
-  for entry in nearby.entry_list().sorted_by(entry => entry.key) {
-    invariant every step in steps {
-      every folder in step { folder < config.folders.size }
-    }
-
-    steps.push(entry.value)
-  }
+  for entry in nearby.entry_list().sorted_by(entry => entry.key) { steps.push(entry.value) }
 
   steps
 }

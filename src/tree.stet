@@ -118,7 +118,6 @@ pub fn relative_target(from: Str, to: Str) -> Text {
     folder = parent(folder)
   }
 
-  proof descend(above(from), climb, folder, to)
   climb + to
 }
 
