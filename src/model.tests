@@ -194,12 +194,18 @@ fn random_target(world: World, own: Str, edit rng: random.Rng) -> Text? {
   }))
 }
 
-// One icon in a long line of themes, most of them optional. `random_world` seldom has three
+// One icon in six related themes, most of them optional. `random_world` seldom has three
 // optional ancestors, which is where checking only some installations could miss a change.
 pub fn random_lineage(seed: u64) -> World {
   var rng = random.new(seed), themes = Map<Text, Theme>(), files = Map<Text, Text>()
+  is_joined = rng.below(2) == 0
   for number in 0..6 {
-    parents: List<Text> = if number == 0 { [] } else { ["t{number - 1}"] }
+    // A theme's own lookups cover a single line of ancestors, so the last one may join several.
+    var parents: List<Text> = if number == 0 { [] } else { ["t{number - 1}"] }
+    if is_joined and number > 0 {
+      parents = if number == 5 { themes.keys().reversed() } else { ["t0"] }
+    }
+
     themes["t{number}"] = Theme { parents, optional: rng.below(5) != 0 }
     for folder in ["16", "24"] {
       if rng.below(2) == 0 {

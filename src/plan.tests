@@ -161,3 +161,17 @@ test "planning again partway through gives the rest of the same plan" (seed: u64
   resumed = survey_world(world)
   expect make(resumed).changes(resumed) == changes[done..]
 }
+
+test "a copy stays if it's only needed when two optional themes are there and a third isn't" {
+  var config = Config { ..three_themes(), order: [:theme, :size] }
+  for name in ["first", "second", "third"] { config.themes[name] = Theme { optional: true } }
+  config.themes["ink"] = Theme { parents: ["first", "second", "third", "light"] }
+  lines: List<Str> = [
+    "first/16/brush.png = a",
+    "first/32/brush.png = a",
+    "second/16/brush.png = a",
+    "third/16/brush.png = b",
+    "light/16/brush.png = a",
+  ]
+  expect not removals(lines, config).has("first/16/brush.png")
+}
