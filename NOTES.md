@@ -21,7 +21,8 @@
    temporary links.
 5. If `apply` is killed, or the disk or the power fails, rules 1 and 3 still hold, and running it
    again finishes the job.
-6. The reason that's given for a survivor is true.
+6. The reason that's given for a survivor is true, and so are the stand-ins, the savings and the
+   NO COPY warning.
 
 ## Other rules
 - Among nearby sizes at the same distance, the larger wins, then the scale that was asked for, then
@@ -37,10 +38,13 @@
 - A link that's absolute or leaves the icon folder is refused as a bad one. Folders named .git are
   skipped.
 - A listed folder whose path leads through links into another theme that's optional is refused too.
+- A path that needs more than 40 links leads nowhere, as on Linux. If a new link would be the 41st,
+  the whole plan is refused.
 - Each theme needs a real folder, and not a link. A listed size folder may be missing. Folders are
   never removed, and the preview names needed ones that end up empty, since git would drop them.
 - A picture is only said to have NO COPY if no file that stays in the icon folder has its bytes,
   listed or not. A file that can't be read for lack of permission doesn't count as a copy.
+- A file that lookups only reached through a link is given that link's stand-in.
 - Savings count the bytes in files and in links' targets, and not disk blocks. Hard links count as
   separate copies.
 - `apply` plans afresh, and stops if a file that it's about to change has been edited since then. An

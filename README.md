@@ -43,21 +43,47 @@ measured in screen pixels (size times scale). A name is shortened at its last da
 `edit-copy-all` to `edit-copy` to `edit`. Parents are searched depth first.
 
 ## What's proved, checked and tested
-**Proved:**
-- Given the list of files that each lookup tries, the chosen removals, taken together and after each
-  one, leave every lookup showing the same picture. Making those lists is only tested.
-- When a removal is refused because of a lookup, that lookup does use the file, and would show
-  something else without it. The wording of the explanation is only tested.
-- The copy that's chosen for its twins to link to is never one that's marked as optional.
+**Proved of every plan.** These proofs start from a survey of the folder: which files each lookup
+tries, which file is behind each link, which links lead to each file, and which theme a file is in.
+Making the survey is only tested, apart from telling pictures apart by their whole bytes.
+- After each removal, together with all those before it, every lookup shows the picture that it did
+  at first, or still nothing.
+- A file or link is only removed after every link that leads to it or through it.
+- A new link's target has the same bytes, isn't in an optional theme, and stays a regular file. No
+  link that stays leads through a new one. The link's text names the target, when it's read as a
+  path. That the system follows it there is only tested.
+- The reason why an icon isn't removed is true: the lookup that's named uses it and would show
+  something else without it, or the link that's named stays and leads to it.
+- So is the reason why it isn't linked: it's a link already, it has no twin, all its twins are
+  optional, or a link leads to it. Of "it's the copy that the others may link to", only that it may
+  be a target is proved, and of "a link would be no smaller", only that the twin is one.
+
+**Proved of the commands:**
+- `apply` makes the removals and links of the plan that it has just previewed, once each and in
+  order. It asks for each to be durable, makes none after a failure, and only succeeds if it made
+  them all. It writes nothing else but its own temporary links. What the system's calls then do to
+  the disk is only tested.
 - `plan`, `why` and `lookup` write no files.
 
-**Checked on every run:** `plan` and `apply` rehearse the whole plan in memory, repeat every lookup,
-and refuse if an answer changes or if a link dangles, loops or points into an optional theme.
-Afterwards, `apply` reads the folder again and makes the same checks.
+**Checked on every run.** `plan` and `apply` rehearse the whole plan in memory, and refuse it if an
+answer changes, if a link dangles, loops or points into an optional theme, or if a new link doesn't
+lead straight to a copy. Afterwards, `apply` reads the folder again, and checks the answers and looks
+for bad links once more.
+
+That audit doesn't use the planner's lookups. It's proved to cover every listed name, theme, size
+and scale, with every set of optional themes missing, so a slip in the planner's lists can't get a
+changed answer past it. But it shares the search order and the following of links with the planner,
+and those are only tested, as is its finding of the file in each folder. It checks the end of the
+plan, and not each step.
 
 **Only tested:**
-- The search order, the following of links, and the cases of missing optional themes. These are
-  compared with a separate plain model on random folders, and with the real disk on 10,000 icons.
+- The search order and the survey. They're compared with a separate plain model on random folders,
+  and with the real disk on 10,000 icons. The following of links is compared with the real system's
+  on 300 random folders, with and without their optional theme.
+- That a sound plan is made and accepted at all.
+- The printed words, including the stand-ins, the savings and the NO COPY warning. On random folders,
+  each sentence about a file is read back and put to the model. The list of emptied folders and the
+  count of lookups only have examples.
 - That a kill, a power cut or a failing disk during `apply` changes no picture, that another run
   finishes the job, and that two runs at once take turns.
 
