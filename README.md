@@ -54,9 +54,10 @@ Making the survey is only tested, apart from telling pictures apart by their who
   path. That the system follows it there is only tested.
 - The reason why an icon isn't removed is true: the lookup that's named uses it and would show
   something else without it, or the link that's named stays and leads to it.
-- So is the reason why it isn't linked: it's a link already, it has no twin, all its twins are
-  optional, or a link leads to it. Of "it's the copy that the others may link to", only that it may
-  be a target is proved, and of "a link would be no smaller", only that the twin is one.
+- So is the reason why it isn't linked: it's a link already, it has no twin among the files that
+  lookups try, all those twins are optional, or a link leads to it. Of "it's the copy that the
+  others may link to", only that it may be a target is proved, and of "a link would be no smaller",
+  only that the twin is one.
 
 **Proved of the commands:**
 - `apply` makes the removals and links of the plan that it has just previewed, once each and in
@@ -67,8 +68,8 @@ Making the survey is only tested, apart from telling pictures apart by their who
 
 **Checked on every run.** `plan` and `apply` rehearse the whole plan in memory, and refuse it if an
 answer changes, if a link dangles, loops or points into an optional theme, or if a new link doesn't
-lead straight to a copy. Afterwards, `apply` reads the folder again, and checks the answers and looks
-for bad links once more.
+lead straight to a copy. Afterwards, `apply` reads the folder again, and checks the answers and
+looks for bad links once more.
 
 That audit doesn't use the planner's lookups. It's proved to cover every listed name, theme, size
 and scale, with every set of optional themes missing, so a slip in the planner's lists can't get a
@@ -81,9 +82,9 @@ plan, and not each step.
   and with the real disk on 10,000 icons. The following of links is compared with the real system's
   on 300 random folders, with and without their optional theme.
 - That a sound plan is made and accepted at all.
-- The printed words, including the stand-ins, the savings and the NO COPY warning. On random folders,
-  each sentence about a file is read back and put to the model. The list of emptied folders and the
-  count of lookups only have examples.
+- The printed words, including the stand-ins, the savings and the NO COPY warning. On random
+  folders, each sentence about a file is read back and put to the model. The list of emptied folders
+  and the count of lookups only have examples.
 - That a kill, a power cut or a failing disk during `apply` changes no picture, that another run
   finishes the job, and that two runs at once take turns.
 
