@@ -4,7 +4,7 @@ import ./fixtures { three_themes }
 
 const picture = "a picture that's longer than a link to it"
 
-// The plan for these removes contrast's brush, and then links dark's to light's.
+// The plan for these links contrast's brush to light's, and then dark's.
 fn disk_with_icons() -> FakeDisk {
   var disk = FakeDisk.new()
   for theme in ["light", "dark", "contrast"] {
@@ -38,6 +38,21 @@ test "a drawing that's saved after the scan isn't removed or replaced" {
   folder = io.Folder.open_to_read("icons")
   expect folder.read_text(path) == "a new drawing"
   expect scan(folder).drafts == []
+}
+
+test "a copy stays if the file that was to take its place is redrawn or deleted after the scan" {
+  icons = io.Folder.open_to_edit("icons")
+  for theme in ["light", "dark"] { icons.save("{theme}/16/edit.png", "a pencil") }
+
+  // Dark's pencil was to be removed, and its brush to become a link.
+  (name, drawing) = each(("edit.png", "a pencil"), ("brush.png", picture))
+  is_deleted = each(false, true)
+  expect slim(folder => {
+    original = "light/16/{name}"
+    if is_deleted { folder.remove(original) } else { folder.save(original, "a new drawing") }
+  }) fails Stopped { cause: io.Error { reason: :changed, .. }, .. }
+
+  expect icons.read_text("dark/16/{name}") == drawing
 }
 
 test "a draft from an interrupted run is cleared away, even if it dangles by now" {
