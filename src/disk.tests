@@ -1,6 +1,8 @@
+import random
 import system { FakeDisk }
 import ./audit
 import ./fixtures { three_themes }
+import ./model { World }
 
 const picture = "a picture that's longer than a link to it"
 
@@ -19,10 +21,13 @@ fn disk_with_icons() -> FakeDisk {
 with Fs, Disk, FileInfo, FileControl = disk_with_icons()
 
 fn slim(meanwhile: fn(io.Folder) fails io.Error) {
-  folder = io.Folder.open_to_edit("icons")
+  slim_folder(io.Folder.open_to_edit("icons"), three_themes(), meanwhile)
+}
+
+fn slim_folder(folder: io.Folder, config: Config, meanwhile: fn(io.Folder) fails io.Error) {
   found = scan(folder)
   var gallery = Gallery.new()
-  survey = read_survey(folder, found, three_themes(), edit gallery)
+  survey = read_survey(folder, found, config, edit gallery)
   approved = audit.approve(survey, plan.make(survey).changes(survey))
   meanwhile(folder)
   apply(folder, found, approved)
@@ -73,4 +78,44 @@ test "a file that may not be read doesn't count as a copy, and doesn't stop the 
   expect find_losses(folder, survey, plan.make(survey)).is_empty()
   file_details.chmod("icons/private.png", 0)
   expect find_losses(folder, survey, plan.make(survey)).size == 1
+}
+
+fn World.save(self) -> io.Folder {
+  folder = io.Folder.open_or_create("world")
+  for theme, _ in @config.themes { folder.make_folders(theme) }
+  for path in @files.keys() + @links.keys() {
+    if path.has('/') { folder.make_folders(tree.parent(path)) }
+  }
+
+  for path, contents in @files { folder.save(path, contents) }
+  for path, target in @links { file_details.make_symlink_below(folder, path, target) }
+  folder
+}
+
+fn pictures_in(folder: io.Folder) -> Set<Text> {
+  files = folder.walk("", _ => true).filter(entry => entry.stat.kind == :file)
+  Set.of(files.map(entry => folder.read_text(entry.name)))
+}
+
+test "whichever files are edited after the scan, apply destroys no picture in use" (seed: u64) {
+  world = model.random_world(seed)
+  in_use = Set.of(model.queries(world.config).filter_map(query => {
+    world.show(model.paths_tried(world.config, query), query.missing)
+  }))
+
+  // The files that the plan changes are edited less often, since that tends to stop it early.
+  survey = fixtures.survey_world(world)
+  changed = plan.make(survey).steps().map(id => "{survey.path(id)}")
+  var rng = random.new(seed), left_by_editor = Set<Text>()
+  folder = world.save()
+  slim_folder(folder, world.config, _ => {
+    for path, _ in world.files {
+      if rng.below(8) >= (if changed.has(path) { 1 } else { 6 }) { continue }
+      if rng.below(2) == 0 { folder.remove(path) } else { folder.save(path, "a new drawing") }
+    }
+
+    left_by_editor = pictures_in(folder)
+  }) catch Stopped { cause: io.Error { reason: :changed, .. }, .. } {}
+
+  expect pictures_in(folder).has_all(in_use.intersection(left_by_editor))
 }
