@@ -21,7 +21,9 @@
    temporary links.
 5. If `apply` is killed, or the disk or the power fails, rules 1 and 3 still hold, and running it
    again finishes the job.
-6. The reason that's given for a survivor is true, and so are the stand-ins, the savings and the
+6. If files are edited while `apply` runs, it doesn't destroy the last copy of a picture that a
+   lookup showed.
+7. The reason that's given for a survivor is true, and so are the stand-ins, the savings and the
    NO COPY warning.
 
 ## Other rules
@@ -47,6 +49,7 @@
 - A file that lookups only reached through a link is given that link's stand-in.
 - Savings count the bytes in files and in links' targets, and not disk blocks. Hard links count as
   separate copies.
-- `apply` plans afresh, and stops if a file that it's about to change has been edited since then. An
-  edit in the instant between that check and the change isn't noticed.
+- `apply` plans afresh. It stops if a file that it's about to change has been edited since then, or
+  the copy that the change relies on has: the link's target, the stand-in, or else another icon that
+  stays. An edit in the instant between that check and the change isn't noticed.
 - An interrupted `apply` may leave a link named .iconslim-draft, which the next one removes.

@@ -57,11 +57,13 @@ pub fn find_losses(folder: io.Folder, survey: Survey, plan: Plan) -> Set<Picture
 }
 
 // Each change is durable before the next begins, since a removal may only be safe after an earlier
-// one. The sync at the start covers the last change of a run that was killed.
-pub fn apply(folder: io.Folder, scan: Scan, approved: Approved) {
+// one. The sync at the start covers the last change of a run that was killed. `spares` is
+// from `Plan.spares`.
+pub fn apply(folder: io.Folder, scan: Scan, approved: Approved, spares: Map<Text, Text>) {
   // The approved changes are made once each and in order, and none follows a failure.
-  claim before make(_, _, change) {
+  claim before make(_, _, change, spare) {
     approved.changes.get(make.calls.size) == change
+      and spare == spares.get(change.path())
       and make never failed
       and io.Folder.sync_tree returned _
   }
@@ -79,7 +81,7 @@ pub fn apply(folder: io.Folder, scan: Scan, approved: Approved) {
     for draft in scan.drafts { remove_draft(folder, draft) }
     folder.sync_tree()
     for change in approved.changes {
-      make(folder, scan, change)
+      make(folder, scan, change, spares.get(change.path()))
       done += 1
     }
   } catch cause {
@@ -94,7 +96,7 @@ fn remove_draft(folder: io.Folder, draft: Str) {
   folder.remove(draft)
 }
 
-fn make(folder: io.Folder, scan: Scan, change: Change) {
+fn make(folder: io.Folder, scan: Scan, change: Change, spare: Text?) {
   claim never uses files except [
     files.read,
     io.Folder.remove,
@@ -103,7 +105,7 @@ fn make(folder: io.Folder, scan: Scan, change: Change) {
   ]
   claim before io.Folder.remove(_, removed, durable) {
     durable and match change {
-      :remove(path) => removed == path and check_unchanged(path: path) returned _
+      :remove(path) => removed == path and is_checked(path, spare)
       :link(path, _) => removed == draft_beside(path)
     }
   }
@@ -118,7 +120,7 @@ fn make(folder: io.Folder, scan: Scan, change: Change) {
       and durable
       and into is none
       and file_details.make_symlink_below(at: from) returned _
-      and check_unchanged(path: path) returned _
+      and is_checked(path, spare)
   }
 
   claim if succeeds {
@@ -130,6 +132,7 @@ fn make(folder: io.Folder, scan: Scan, change: Change) {
 
   match change {
     :remove(path) => {
+      if spare is some(file) { check_unchanged(folder, scan, file) }
       check_unchanged(folder, scan, path)
       folder.remove(path)
     }
@@ -137,6 +140,7 @@ fn make(folder: io.Folder, scan: Scan, change: Change) {
       draft = draft_beside(path)
       file_details.make_symlink_below(folder, draft, target)
       {
+        if spare is some(file) { check_unchanged(folder, scan, file) }
         check_unchanged(folder, scan, path)
         folder.rename(draft, path)
       } catch cause {
@@ -144,6 +148,14 @@ fn make(folder: io.Folder, scan: Scan, change: Change) {
         fail cause
       }
     }
+  }
+}
+
+// Neither the icon nor the file that keeps its picture has been edited since the scan.
+spec fn is_checked(path: Text, spare: Text?) -> Bool {
+  check_unchanged(path: path) returned _ and match spare {
+    some(file) => check_unchanged(path: file) returned _
+    none => true
   }
 }
 

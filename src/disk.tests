@@ -28,9 +28,10 @@ fn slim_folder(folder: io.Folder, config: Config, meanwhile: fn(io.Folder) fails
   found = scan(folder)
   var gallery = Gallery.new()
   survey = read_survey(folder, found, config, edit gallery)
-  approved = audit.approve(survey, plan.make(survey).changes(survey))
+  plan = plan.make(survey)
+  approved = audit.approve(survey, plan.changes(survey))
   meanwhile(folder)
-  apply(folder, found, approved)
+  apply(folder, found, approved, plan.spares(survey))
 }
 
 test "a drawing that's saved after the scan isn't removed or replaced" {

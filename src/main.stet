@@ -42,11 +42,12 @@ Wanted is cli.Cli { without as "--without THEME" }
 claim never uses files except [files.read, disk.apply, io.Folder.open_to_edit, io.Folder.lock]
 
 // What it's given are the changes of a plan that was made for this scan, and has been previewed.
-claim before disk.apply(_, scan, approved) {
+claim before disk.apply(_, scan, approved, spares) {
   any disk.read_survey(_, scanned, _, _) returned surveyed {
     identical(scanned, scan) and any plan.make(planned_for) returned made {
       identical(planned_for, surveyed)
         and approved.changes == made.changes(surveyed)
+        and spares == made.spares(surveyed)
         and any report.preview(_, previewed, _) returned lines {
           previewed == made and print(lines) called
         }
@@ -84,7 +85,7 @@ fn preview(options: Options, icons: Path) {
 
 fn apply(options: Options, icons: Path) {
   claim if succeeds {
-    after disk.apply(_, _, _) returned _ { audit.compare returned _ }
+    after disk.apply(_, _, _, _) returned _ { audit.compare returned _ }
   }
 
   folder = io.Folder.open_to_edit(icons)
@@ -96,7 +97,7 @@ fn apply(options: Options, icons: Path) {
   plan = plan.make(before)
   approved = audit.approve(before, plan.changes(before))
   print(report.preview(before, plan, disk.find_losses(folder, before, plan)))
-  disk.apply(folder, scan, approved)
+  disk.apply(folder, scan, approved, plan.spares(before))
 
   // This catches a disk that doesn't behave as the rehearsal did, or an edit made meanwhile.
   audit.compare(before, disk.read_survey(folder, disk.scan(folder), config, edit gallery)) catch e {

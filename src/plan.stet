@@ -19,6 +19,12 @@ pub fn Plan.steps(self) -> List<IconId> { @removals + @links }
 // A step as the disk sees it. A link replaces the file at `path`.
 pub type Change = remove(path: Text) | link(path: Text, target: Text)
 
+pub fn Change.path(self) -> Str {
+  match self {
+    :remove(path) | :link(path, _) => path
+  }
+}
+
 pub fn Plan.changes(self, survey: Survey) -> List<Change> {
   // The removals come first, and then the links, each with a text that names its target.
   claim result.size == @removals.size + @links.size
@@ -38,6 +44,22 @@ pub fn Plan.changes(self, survey: Survey) -> List<Change> {
   })
 
   removals + links
+}
+
+// By the path of each icon that changes, the regular file that has its picture at that moment, and
+// so makes the change safe. An icon has none if no other that stays has its picture.
+pub fn Plan.spares(self, survey: Survey) -> Map<Text, Text> {
+  staying = survey.ids().filter(id => @fates[id] is not :removed(_))
+  by_picture = Map.of(staying, id => (survey.pictures[id], id))
+  Map.of_pairs(@steps().filter_map(id => {
+    spare = try match @fates[id] {
+      :removed(stand_in) => stand_in else by_picture.get(survey.pictures[id])
+      :linked(_, target) => some(target)
+      :kept(_, _) => panic("a step changes its icon")
+    }
+
+    some((copy survey.path(id), survey.catalog.icons[spare].file))
+  }))
 }
 
 spec fn Fate.is_true(self, survey: Survey, removals: [IconId], id: IconId) -> Bool {
