@@ -175,3 +175,16 @@ test "a copy stays if it's only needed when two optional themes are there and a 
   ]
   expect not removals(lines, config).has("first/16/brush.png")
 }
+
+test "a copy stays if it's needed when the theme that's asked for isn't installed" {
+  var config = Config { ..three_themes(), sizes: [16], order: [:theme, :size] }
+  config.themes["dark"] = Theme {}
+  config.themes["contrast"] = Theme { parents: ["dark", "light"], optional: true }
+  lines: List<Str> = [
+    "contrast/16/brush.png = c",
+    "dark/16/brush.png = a",
+    "dark/32/brush.png = a",
+    "light/16/brush.png = b",
+  ]
+  expect removals(lines, config) == ["dark/32/brush.png"]
+}
