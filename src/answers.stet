@@ -35,7 +35,7 @@ spec fn always_agree(config: Config, before: Snapshot, after: Snapshot, forms: L
     every size in config.sizes {
       every scale in config.scales {
         if search.route(config, theme, size, scale, forms.size) returns route {
-          agree(config, before, after, forms, theme, route)
+          agree(config, before, after, forms, route)
         }
       }
     }
@@ -48,36 +48,30 @@ spec fn agree(
   before: Snapshot,
   after: Snapshot,
   forms: [Text],
-  theme: Str,
   route: [Place],
 ) -> Bool {
   every missing: List<Size> {
-    if every other in missing { may_be_missing(config, theme, other) } {
+    if every other in missing { may_be_missing(config, other) } {
       before.shown(config, forms, route, missing) == after.shown(config, forms, route, missing)
     }
   }
 }
 
-// Any optional theme may be missing, except the one that's asked for.
-spec fn may_be_missing(config: Config, asked_for: Str, theme: Int) -> Bool {
-  config.themes.entry_list().get(theme) is some(entry)
-    and entry.value.optional
-    and entry.key != asked_for
+// Any optional theme may be missing, even the one that's asked for.
+spec fn may_be_missing(config: Config, theme: Int) -> Bool {
+  config.themes.entry_list().get(theme) is some(entry) and entry.value.optional
 }
 
 // The places that are tried for a theme, size and scale, and the themes that may not be installed.
 data Search { theme: Text, size: Measure, scale: Measure, route: List<Place>, optional: List<Size> }
 
 spec fn Search.is_right_for(self, config: Config, form_count: Int) -> Bool {
-  (every place in @route { search.is_place(config, form_count, place) }) and every other: Size {
-    @optional.has(other) == may_be_missing(config, @theme, other)
-  }
+  (every place in @route { search.is_place(config, form_count, place) })
+    and every other: Size { @optional.has(other) == may_be_missing(config, other) }
 }
 
 fn optional_positions(config: Config, asked_for: Str) -> List<Size> {
-  claim every theme: Size {
-    result.has(theme) == may_be_missing(config, asked_for, theme)
-  }
+  claim every theme: Size { result.has(theme) == may_be_missing(config, theme) }
 
   var positions = List<Size>()
   for at, theme in config.themes.entry_list() {
@@ -126,8 +120,7 @@ fn compare_name(
   all: [Search],
 ) {
   proved require are_all_searches(all, config, forms.size)
-  claim succeeds
-    == every each in all { agree(config, before, after, forms, each.theme, each.route) }
+  claim succeeds == every each in all { agree(config, before, after, forms, each.route) }
   claim if succeeds { always_agree(config, before, after, forms) }
 
   (was, now) = (before.open_all(config, forms), after.open_all(config, forms))

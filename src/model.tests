@@ -59,13 +59,13 @@ pub fn World.show(self, paths: [Text], missing: [Text]) -> Text? {
   none
 }
 
-// Every listed combination, with every set of the other optional themes missing.
+// Every listed combination, with every set of optional themes missing.
 pub fn queries(config: Config) -> List<Query> {
   var all = List<Query>()
   for theme, _ in config.themes {
     var sets: List<List<Text>> = [[]]
     for other, about in config.themes {
-      if about.optional and other != theme { sets += sets.map(set => set + [other]) }
+      if about.optional { sets += sets.map(set => set + [other]) }
     }
 
     for missing in sets {

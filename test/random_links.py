@@ -103,9 +103,8 @@ def bad_links():
 def installed_answers():
     found = []
     for theme, sizes, name in itertools.product(LINEAGES, [SIZES, SIZES[::-1]], FILES[:2]):
-        if os.path.isdir(f"icons/{theme}"):
-            paths = (f"{parent}/{size}/{name}" for parent in LINEAGES[theme] for size in sizes)
-            found.append(next((read(p) for p in paths if os.path.exists(f"icons/{p}")), None))
+        paths = (f"{parent}/{size}/{name}" for parent in LINEAGES[theme] for size in sizes)
+        found.append(next((read(p) for p in paths if os.path.exists(f"icons/{p}")), None))
     return found
 
 
