@@ -29,7 +29,7 @@
 ## Other rules
 - Among nearby sizes at the same distance, the larger wins, then the scale that was asked for, then
   the lower scale. Folders of the same size and scale are tried in their listed order.
-- If an optional theme is missing, its parents are still searched.
+- If an optional theme is missing, its parents are still searched, even if it's the one asked for.
 - Names are compared exactly, so Brush.png isn't found as brush.
 - Where either of two copies could stay, the one that's kept is in a theme that isn't optional, then
   nearer the base theme, then shorter in name, then at a lower scale.

@@ -62,20 +62,19 @@ spec fn may_be_missing(config: Config, theme: Int) -> Bool {
   config.themes.entry_list().get(theme) is some(entry) and entry.value.optional
 }
 
-// The places that are tried for a theme, size and scale, and the themes that may not be installed.
-data Search { theme: Text, size: Measure, scale: Measure, route: List<Place>, optional: List<Size> }
+// The places that are tried for a theme, size and scale.
+data Search { theme: Text, size: Measure, scale: Measure, route: List<Place> }
 
 spec fn Search.is_right_for(self, config: Config, form_count: Int) -> Bool {
-  (every place in @route { search.is_place(config, form_count, place) })
-    and every other: Size { @optional.has(other) == may_be_missing(config, other) }
+  every place in @route { search.is_place(config, form_count, place) }
 }
 
-fn optional_positions(config: Config, asked_for: Str) -> List<Size> {
+fn optional_positions(config: Config) -> List<Size> {
   claim every theme: Size { result.has(theme) == may_be_missing(config, theme) }
 
   var positions = List<Size>()
   for at, theme in config.themes.entry_list() {
-    if theme.value.optional and theme.key != asked_for { positions.push(at) }
+    if theme.value.optional { positions.push(at) }
   }
 
   positions
@@ -99,11 +98,10 @@ fn searches(config: Config, form_count: Size) -> List<Search> {
 
   var all = List<Search>()
   for theme, _ in config.themes {
-    optional = optional_positions(config, theme)
     for size in config.sizes {
       for scale in config.scales {
         route = search.route(config, theme, size, scale, form_count)
-        all.push(Search { theme, size, scale, route, optional })
+        all.push(Search { theme, size, scale, route })
       }
     }
   }
@@ -124,8 +122,9 @@ fn compare_name(
   claim if succeeds { always_agree(config, before, after, forms) }
 
   (was, now) = (before.open_all(config, forms), after.open_all(config, forms))
+  optional = optional_positions(config)
   for each in all {
-    if installations.difference(each.route, was, now, [], each.optional) is some(absent) {
+    if installations.difference(each.route, was, now, [], optional) is some(absent) {
       missing = absent.map(theme => config.themes.keys()[theme])
       request = Request { theme: each.theme, size: each.size, scale: each.scale, missing }
       fail ChangedAnswer { lookup: Lookup { name, request } }

@@ -47,12 +47,16 @@ pub fn listed(config: Config, tree: Tree) -> Catalog {
   build(config, tree, config.names.map(name => "{name}"), requests)
 }
 
-// Returns the sets of optional ancestors whose absence has to be checked, the empty one first.
+// Returns the sets of optional themes whose absence has to be checked, the empty one first.
 //
 // Not every subset is needed. If an answer changes in some installation, the old and the new answer
 // come from at most two themes, and it changes too when those are the only optional ones installed.
 fn absences(config: Config, theme: Str) -> List<List<Text>> {
-  optional = search.themes_tried(config, theme)[1..].filter(name => config.is_optional(name))
+  // Without the theme itself, the search is its parent's, which is listed too, unless it has
+  // several.
+  tried = search.themes_tried(config, theme)
+  joins_parents = tried.size > 1 and config.themes[theme].parents.size > 1
+  optional = tried.filter(name => config.is_optional(name) and (name != theme or joins_parents))
   var sets = Set<List<Text>>()
   sets.add([])
   for first in optional {

@@ -125,8 +125,8 @@ fn look_up(options: Options, icons: Path, name: Str, wanted: Wanted) {
   }
 
   for theme in wanted.without {
-    if not config.is_optional(theme) or theme == wanted.theme {
-      fail BadArgument { message: "--without needs another theme that's optional, not {theme}" }
+    if not config.is_optional(theme) {
+      fail BadArgument { message: "--without needs a theme that's optional, not {theme}" }
     }
   }
 

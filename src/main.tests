@@ -33,6 +33,8 @@ test "lookup shows the files that are tried" with scenarios {
       "then light/16/edit-copy.png",
       "then light/16/edit.png",
     ])
+    expect run_command("lookup icons edit-copy --theme contrast --size 32 --without contrast")
+      == printed(["uses light/16/edit-copy.png", "then light/16/edit.png"])
     expect run_command("lookup icons brush --theme light --size 16 --scale 2")
       == printed(["uses light/32/brush.png", "then light/16/brush.png"])
     expect run_command("lookup icons pen --theme dark --size 16") == printed(["finds nothing"])
@@ -44,7 +46,7 @@ test "mistakes in the arguments and the configuration are reported" with scenari
     expect run_command("lookup icons pen --theme sepia --size 16")
       == refused(2, "there's no theme sepia")
     expect run_command("lookup icons pen --theme dark --size 16 --without light")
-      == refused(2, "--without needs another theme that's optional, not light")
+      == refused(2, "--without needs a theme that's optional, not light")
     expect run_command("lookup nowhere pen --theme dark --size 16")
       == refused(1, `"nowhere": no such file or folder`)
 
