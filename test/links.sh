@@ -65,6 +65,12 @@ expect_exit 1 plan icons --config config.json
 expect_text err "light/32/pen.png is named like an icon, but isn't a regular file"
 rm icons/light/32/pen.png
 
+# If the preview can't be written, nothing changes.
+code=0
+"$PROGRAM" apply icons --config config.json > /dev/full 2> err || code=$?
+test -f icons/dark/16/pen.png || { echo "apply made changes that it couldn't show"; exit 1; }
+test "$code" = 1
+
 # The icon folder may itself be named by a link.
 ln -s icons alias
 expect_exit 0 apply alias --config config.json
