@@ -49,6 +49,7 @@
 - A file that lookups only reached through a link is given that link's stand-in.
 - Savings count the bytes in files and in links' targets, and not disk blocks. Hard links count as
   separate copies.
+- `apply` changes nothing if it can't write its preview.
 - `apply` plans afresh. It stops if a file that it's about to change has been edited since then, or
   the copy that the change relies on has: the link's target, the stand-in, or else another icon that
   stays. An edit in the instant between that check and the change isn't noticed.

@@ -49,7 +49,7 @@ claim before disk.apply(_, scan, approved, spares) {
         and approved.changes == made.changes(surveyed)
         and spares == made.spares(surveyed)
         and any report.preview(_, previewed, _) returned lines {
-          previewed == made and print(lines) called
+          previewed == made and print_now(lines) returned _
         }
     }
   }
@@ -96,7 +96,7 @@ fn apply(options: Options, icons: Path) {
   before = disk.read_survey(folder, scan, config, edit gallery)
   plan = plan.make(before)
   approved = audit.approve(before, plan.changes(before))
-  print(report.preview(before, plan, disk.find_losses(folder, before, plan)))
+  print_now(report.preview(before, plan, disk.find_losses(folder, before, plan)))
   disk.apply(folder, scan, approved, plan.spares(before))
 
   // This catches a disk that doesn't behave as the rehearsal did, or an edit made meanwhile.
@@ -154,6 +154,13 @@ fn run(options: Options) {
 // File names come from contributors, so they're kept from controlling the terminal.
 fn print(lines: [Text]) {
   for line in lines { Console.print(printf.replace_control_chars(line)) }
+}
+
+// Unlike `print`, this isn't buffered, and fails if the lines can't be written.
+fn print_now(lines: [Text]) {
+  claim if succeeds { io.write_stdout returned _ }
+
+  io.write_stdout(lines.map(line => "{printf.replace_control_chars(line)}\n").join(""))
 }
 
 fn complain(exit_code: u8, messages: [Text]) -> u8 {
