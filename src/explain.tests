@@ -77,3 +77,17 @@ test "says nothing about copies that no lookup tries" {
     == "  contrast/16/edit.png has the same bytes, "
       + "but the copies that lookups try only stay in optional themes."
 }
+
+test "a file or folder that lookups use through a link isn't called untried" {
+  lines: List<Str> = [
+    "light/16/brush.png -> alias.png",
+    "light/16/alias.png -> art.png",
+    "light/16/art.png = a",
+    "dark/16 -> ../light/16",
+  ]
+  path = each("light/16/alias.png", "light/16/art.png")
+  expect why(path, lines)
+    == ["{path} is left alone.", "  Lookups only try it through a link, light/16/brush.png."]
+  expect why("dark/16", lines)
+    == ["dark/16 is left alone.", "  It's a link to a folder, and those are never changed."]
+}
