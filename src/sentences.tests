@@ -150,11 +150,31 @@ fn Run.expect_link(self, path: Str, target: Str) {
   expect @end.size(path) == link_size(path, target) and @end.size(path) < @start.size(path)
 }
 
+// Every path that a lookup tries would still open without it.
+fn Run.is_unused(self, path: Str) -> Bool {
+  without = after(@start, :remove(path))
+  Set.of(@searches.flat_map(search => search.paths))
+    .all(tried => without.open(tried, []) is not none)
+}
+
+fn Run.expect_left_alone(self, path: Str, line: Str) {
+  if line == "  No listed lookup tries it." {
+    expect @is_unused(path)
+  } else if line == "  It's a link to a folder, and those are never changed." {
+    expect path.ends_with("@2") and @start.links.has(path)
+  } else {
+    some([link]) =
+      blanks(line, "Lookups only try it through a link, *.") else panic("unknown: {line}")
+    expect @tried.has(link) and @start.chain(link, [])[1..].has(path)
+  }
+}
+
 fn Run.expect_explanation(self, path: Str, lines: [Text]) {
   is_unchanged = @end.files.get(path) == @start.files.get(path)
     and @end.links.get(path) == @start.links.get(path)
   if lines[0] == "{path} is left alone." {
-    expect is_unchanged and not @tried.has(path) and lines[1..] == ["  No listed lookup tries it."]
+    expect is_unchanged and not @tried.has(path) and lines.size == 2
+    @expect_left_alone(path, lines[1])
   } else if lines[0] == "{path} stays." {
     expect is_unchanged and lines.size == 3
     @expect_hold(path, lines[1])
@@ -179,7 +199,7 @@ fn Run.paths(self) -> List<Text> {
 
 test "all that why says of a file is true" (seed: u64) {
   run = run(if seed % 4 == 0 { model.random_lineage(seed) } else { model.random_world(seed) })
-  for path in run.paths() {
+  for path in run.start.files.keys() + run.start.links.keys() {
     run.expect_explanation(path, explain.file(run.survey, run.plan, path))
   }
 }
@@ -230,11 +250,10 @@ test "the preview names just what changes, and all that it says is true" (seed: 
     .filter_map(path => end.files.get(path).map(bytes => "{bytes}"))
   expect Set.of(unexplained).size == unexplained.size
 
-  reached = Set.of(run.tried.keys().filter_map(path => start.open(path, [])))
   expect section(preview, "Left alone")
     == run.paths()
       .filter(path => start.config.themes.has(path.cut('/').0))
-      .filter(path => not run.tried.has(path) and not reached.has(path))
+      .filter(path => run.is_unused(path))
       .sorted()
 
   if changed.is_empty() { return }
