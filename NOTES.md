@@ -47,6 +47,7 @@
 - A picture is only said to have NO COPY if no file that stays in the icon folder has its bytes,
   listed or not. A file that can't be read for lack of permission doesn't count as a copy.
 - A file that lookups only reached through a link is given that link's stand-in.
+- An unlisted file that lookups try through a link is left alone, but isn't called untried.
 - Savings count the bytes in files and in links' targets, and not disk blocks. Hard links count as
   separate copies.
 - `apply` changes nothing if it can't write its preview.

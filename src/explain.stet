@@ -43,8 +43,18 @@ pub fn file(survey: Survey, plan: Plan, path: Str) -> List<Text> {
   }
 
   id = survey.catalog.icons.find_where(icon => icon.path == real_path)
-    else return ["{real_path} is left alone.", "  No listed lookup tries it."]
+    else return ["{real_path} is left alone.", "  {why_left_alone(survey, real_path)}"]
   icon(survey, plan, u32(id))
+}
+
+fn why_left_alone(survey: Survey, path: Str) -> Text {
+  if survey.tree.destination(path) is some(end) and survey.tree.is_folder(end) {
+    "It's a link to a folder, and those are never changed."
+  } else if survey.behind_links.get(path) is some(link) {
+    "Lookups only try it through a link, {survey.path(link)}."
+  } else {
+    "No listed lookup tries it."
+  }
 }
 
 fn icon(survey: Survey, plan: Plan, id: IconId) -> List<Text> {

@@ -54,12 +54,13 @@ fn steps(survey: Survey, plan: Plan, lost: Set<Picture>) -> List<Text> {
 // Returns the files in the themes that look like icons, and may be missing from the configuration.
 fn untried(survey: Survey) -> List<Text> {
   config = survey.config
-  tried = Set.of(survey.catalog.icons.flat_map(icon => [icon.path, icon.file]))
+  tried = Set.of(survey.catalog.icons.map(icon => icon.path))
   survey.tree.nodes.keys()
     .filter(path => {
       config.themes.has(tree.top_folder(path))
         and config.extensions.any(extension => path.ends_with(".{extension}"))
         and not tried.has(path)
+        and not survey.behind_links.has(path)
         and not survey.tree.is_folder(path)
     })
     .sorted()

@@ -11,6 +11,7 @@ pub data Survey {
   catalog: Catalog,
   pictures: List<Picture>,
   dependents: List<List<Dependent>>,
+  behind_links: Map<Text, IconId>,  // for each path that an icon's link needs, one such icon
 } where pictures.size == catalog.icons.size and dependents.size == catalog.icons.size
 
 // A link that leads to an icon or through it. It has an id if it's an icon itself.
@@ -39,7 +40,21 @@ pub fn take_survey<E>(
   catalog = catalog.listed(config, tree)
   pictures = catalog.icons.map(icon => picture_in(icon.file))
   dependents = find_dependents(tree, catalog.icons)
-  Survey { config, tree, catalog, pictures, dependents }
+  behind_links = find_behind_links(tree, catalog.icons)
+  Survey { config, tree, catalog, pictures, dependents, behind_links }
+}
+
+fn find_behind_links(tree: Tree, icons: [Icon]) -> Map<Text, IconId> {
+  var behind = Map<Text, IconId>()
+  for id, icon in icons {
+    if icon.file == icon.path { continue }
+    trail = tree.follow(icon.path) catch _ { panic("the catalog has refused any bad link") }
+    for path in trail.visited {
+      if path != icon.path and not behind.has(path) { behind[path] = u32(id) }
+    }
+  }
+
+  behind
 }
 
 fn find_dependents(tree: Tree, icons: [Icon]) -> List<List<Dependent>> {
