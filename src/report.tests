@@ -9,3 +9,12 @@ test "names the emptied folders that a link or the configuration needs" {
   ])
   expect emptied(survey, plan.make(survey)) == ["contrast", "dark/32"]
 }
+
+test "names an emptied folder that a link only passes through" {
+  survey = survey_of(three_themes(), [
+    "light/16/brush.png = a",
+    "dark/16/brush.png = a",
+    "dark/logo.png -> 16/../../light/16/brush.png",
+  ])
+  expect emptied(survey, plan.make(survey)) == ["contrast", "dark/16"]
+}
