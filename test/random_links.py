@@ -114,6 +114,14 @@ def answers():
     return installed_answers(), fewer
 
 
+def check_out(preview):
+    """Drops the empty folders as git would, apart from those that the preview says to keep."""
+    kept = preview.partition("Needed but left empty")[2].partition("\n\n")[0].split("\n  ")[1:]
+    for folder, _, _ in os.walk("icons", topdown=False):
+        if not os.listdir(folder) and folder[6:] not in kept:
+            os.rmdir(folder)
+
+
 def run(command):
     return subprocess.run([PROGRAM, command, "icons"], capture_output=True, text=True)
 
@@ -141,6 +149,9 @@ def try_folder(seed):
     changed = {path for path in before | after if before.get(path) != after.get(path)}
     named = re.findall(r"^  (?:remove|link  ) ([^ :]+)", preview.stdout, re.MULTILINE)
     assert sorted(named) == sorted(changed), seed
+
+    check_out(preview.stdout)
+    assert not broken_links() and run("plan").returncode == 0, seed
     shutil.rmtree("icons")
     return bad_count, len(changed)
 
