@@ -66,14 +66,16 @@ fn untried(survey: Survey) -> List<Text> {
     .sorted()
 }
 
-// Git drops an empty folder, so a link to one would dangle in the next checkout, and a theme would
-// be missing.
+// Git drops an empty folder, so a link to or through one would dangle in the next checkout, and a
+// theme would be missing.
 fn emptied(survey: Survey, plan: Plan) -> List<Text> {
   after = audit.rehearse(survey.tree, plan.changes(survey))
   var needed = Set.of(survey.config.themes.keys()), filled = Set<Text>()
   for link in after.links() {
     trail = after.follow(link) catch _ { panic("the plan has passed the audit") }
-    if after.is_folder(trail.end) and trail.end != "" { needed.add(trail.end) }
+    for path in trail.visited {
+      if after.is_folder(path) { needed.add(path) }
+    }
   }
 
   for path, node in after.nodes {
