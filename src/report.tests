@@ -1,3 +1,4 @@
+import system
 import ./fixtures { survey_of, three_themes }
 
 test "names the emptied folders that a link or the configuration needs" {
@@ -17,4 +18,15 @@ test "names an emptied folder that a link only passes through" {
     "dark/logo.png -> 16/../../light/16/brush.png",
   ])
   expect emptied(survey, plan.make(survey)) == ["contrast", "dark/16"]
+}
+
+test "a link's size is in bytes, even if its text isn't UTF-8" {
+  name = system.decode_file_name(concat(["caf", [u8(0xe9)], ".png"]))
+  survey = survey_of(three_themes(), [
+    "light/16/{name} = a",
+    "light/16/brush.png -> {name}",
+    "light/32/brush.png -> ../16/{name}",
+  ])
+  expect totals(survey, plan.make(survey), is_done: false)[1]
+    == "Would remove 1 of 2 icons and link 0, saving 8 of 22 bytes (36%)."
 }
