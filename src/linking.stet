@@ -40,7 +40,7 @@ pub fn verdict(twins: [Twin], target: Size?, twin: Twin) -> Verdict {
   chosen = twins[target else return :keep(:all_optional(another.id))]
   if chosen.id == twin.id { return :keep(:chosen_target) }
   if twin.dependent is some(link) { return :keep(:has_dependent(chosen.id, link)) }
-  if tree.relative_target(twin.path, chosen.path).size >= twin.size {
+  if tree.link_size(tree.relative_target(twin.path, chosen.path)) >= twin.size {
     return :keep(:too_small(chosen.id))
   }
 

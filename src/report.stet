@@ -92,7 +92,7 @@ fn bytes_saved(survey: Survey, plan: Plan, id: IconId) -> Int {
   match plan.fates[id] {
     :removed(_) => survey.size(id)
     :linked(_, target) =>
-      survey.size(id) - tree.relative_target(survey.path(id), survey.path(target)).size
+      survey.size(id) - tree.link_size(tree.relative_target(survey.path(id), survey.path(target)))
     :kept(_, _) => 0
   }
 }

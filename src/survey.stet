@@ -89,7 +89,7 @@ pub fn Survey.is_optional(self, id: IconId) -> Bool { @config.is_optional(top_fo
 pub fn Survey.size(self, id: IconId) -> Size {
   match @tree.nodes.get(@path(id)) {
     some(:file(size)) => size
-    some(:link(target)) => target.size
+    some(:link(target)) => tree.link_size(target)
     else => panic("an icon is a file or a link")
   }
 }

@@ -1,5 +1,6 @@
 // The icon folder as a plain value, and where its links lead. Paths are relative to the folder,
 // which is itself "".
+import system
 import ./config { Config }
 
 // Linux gives up on a path, and reports a loop, when it needs more links than this.
@@ -140,6 +141,9 @@ proof fn descend(start: [u8], climb: [u8], end: [u8], rest: [u8]) {
 
   if not climb.is_empty() { descend(above(start), climb[3..], end, rest) }
 }
+
+// The bytes that a link with this text takes up. A byte that isn't UTF-8 is longer in the text.
+pub fn link_size(target: Str) -> Size { system.raw_name_bytes(target).size }
 
 pub fn join(folder: Str, name: Str) -> Text {
   if folder == "" { name } else { "{folder}/{name}" }
