@@ -64,6 +64,9 @@ Making the survey is only tested, apart from telling pictures apart by their who
   order. It asks for each to be durable, makes none after a failure, and only succeeds if it made
   them all. It writes nothing else but its own temporary links. What the system's calls then do to
   the disk is only tested.
+- `apply` changes nothing until the preview has been written. Before each change, it checks that
+  neither the icon nor the copy that the change relies on has been edited. Choosing that copy is only
+  tested, and an edit is only noticed by the file's size, time and identity.
 - `plan`, `why` and `lookup` write no files.
 
 **Checked on every run.** `plan` and `apply` rehearse the whole plan in memory, and refuse it if an
@@ -84,9 +87,12 @@ plan, and not each step.
 - That a sound plan is made and accepted at all.
 - The printed words, including the stand-ins, the savings and the NO COPY warning. On random
   folders, each sentence about a file is read back and put to the model. The list of emptied folders
-  and the count of lookups only have examples.
+  is tried by dropping the other empty ones, as git would. The count of lookups only has examples.
 - That a kill, a power cut or a failing disk during `apply` changes no picture, that another run
   finishes the job, and that two runs at once take turns.
+- That edits made between planning and the changes don't lead `apply` to destroy a picture in use.
 
 A plan leaves no icon that could be removed alone, but it isn't always the smallest possible. For
-130,000 icons, planning took 3 seconds and 250 MB, and applying 75,000 changes took 25 seconds.
+130,000 icons, planning took 3 seconds and 250 MB, and applying 75,000 changes took 25 seconds. That
+was with 12 folders in a theme. The time grows with the lookups times the folders, and with 192
+folders and 650,000 lookups, planning took about half a minute.
