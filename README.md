@@ -95,4 +95,4 @@ plan, and not each step.
 A plan leaves no icon that could be removed alone, but it isn't always the smallest possible. For
 130,000 icons, planning took 3 seconds and 250 MB, and applying 75,000 changes took 25 seconds. That
 was with 12 folders in a theme. The time grows with the lookups times the folders, and with 192
-folders and 650,000 lookups, planning took about half a minute.
+folders and 790,000 lookups, planning took 22 seconds.

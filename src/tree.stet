@@ -107,6 +107,7 @@ pub fn relative_target(from: Str, to: Str) -> Text {
 
   var folder = parent(from), climb = ""
   while folder != "" {
+    // The text so far leads from the link's own folder up to `folder`.
     invariant climbs(above(from), climb, folder)
 
     if to.strip_prefix("{folder}/") is some(below) {
