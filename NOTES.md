@@ -1,44 +1,40 @@
 # Notes
 
 ## Open questions
-1. **May a link point to a file in its own optional theme?** The spec says that no link "points
-   into an optional theme". The safe reading is used: the plan never makes a link to a file in an
-   optional theme, not even from beside it. That costs some savings. A link that's there already and
-   stays inside its own optional theme is accepted, since it's installed along with its target.
-2. **What about an icon whose name isn't listed?** It could go without changing a listed answer,
-   but the list is more likely to be out of date. So a file that no listed lookup even tries is left
-   alone, and the preview names it. A file that lookups try but never reach is removed, and the
-   preview says so if its picture is then gone for good.
-3. **What about links that are already bad?** Nobody knows what picture a dangling link was meant
-   to show, so the command lists such links and refuses to plan until they're mended.
-4. **Does the paint program still search the parents of an optional theme that's missing?** It's
-   assumed to, even if that's the theme it was asked for. A program that learns the parents from the
-   theme's own folder can't, and would lose the icons that were removed in favor of theirs. The
-   alternative is to check both ways, which would keep more copies.
-5. **Do permissions matter?** Only bytes are compared. So a copy that everyone can read may give way
-   to one that only its owner can. The alternative is to treat those as different pictures.
-6. **Should a path with 40 links be supported?** One that needs more leads nowhere, as on Linux. If
-   an icon's link, new or old, is the 41st after those in its folder's path, `plan` and `apply`
-   refuse the whole plan, while `why` and `lookup` answer as if it worked. The alternative is to
-   plan around such links.
-7. **May a new link point to an unlisted file, such as art/brush.png?** It never does, even if an
-   old link points there, so a copy of that file stays a file. Allowing it would save a little more.
+1. **Should a pack include a configuration that's kept outside the icon folder?** It doesn't, since
+   it's a copy of that folder. So such a pack needs the same `--config` as the folder did.
+2. **What should a pack do with a link to a .git folder?** Copying what it leads to would ship the
+   history, and an empty folder would be no copy. So the link is named as one that can't be copied.
 
 ## Rules that must always hold
 1. Every listed combination of name, theme, size and scale gives the same bytes after the whole
    plan, whichever optional themes are installed. One that found nothing still finds nothing.
 2. A file is only removed if that's safe together with all the removals already chosen.
 3. No link dangles, loops or points into an optional theme.
-4. Only `apply` changes anything, and only the files that the preview names, apart from its own
-   temporary links.
+4. Only `apply` changes the icon folder, and only the files that the preview names, apart from its
+   own temporary links.
 5. If `apply` is killed, or the disk or the power fails, rules 1 and 3 still hold, and running it
    again finishes the job.
 6. If files are edited while `apply` runs, it doesn't destroy the last copy of a picture that a
    lookup showed.
 7. The reason that's given for a survivor is true, and so are the stand-ins, the savings and the
    NO COPY warning.
+8. Whenever `pack` has made OUT, even if it was killed or the power failed, OUT is complete and has
+   no link, and every listed lookup gives the same bytes there as in the icon folder, whichever
+   optional themes are installed.
+9. Packing changes nothing but OUT and its own temporary folder. Nothing of the user's is cleared.
+10. The stand-ins, savings and reasons that are given for a pack are true.
 
 ## Other rules
+- No new link points to a file in an optional theme, even from beside it. A link that's there
+  already and stays inside its own optional theme is accepted.
+- A file that no listed lookup tries is left alone, and the preview names it. One that lookups try
+  but never reach is removed.
+- Links that are already bad are listed, and nothing is planned until they're mended.
+- A path that needs more than 40 links leads nowhere, as on Linux. If an icon's link, new or old, is
+  the 41st after those in its folder's path, `plan` and `apply` refuse the whole plan, while `why`
+  and `lookup` answer as if it worked.
+- A new link never points to an unlisted file, such as art/brush.png, even if an old link does.
 - Among nearby sizes at the same distance, the larger wins, then the scale that was asked for, then
   the lower scale. Folders of the same size and scale are tried in their listed order.
 - Scalable folders are tried just after those of the exact size, wherever they're listed.
@@ -67,3 +63,23 @@
   stays. An edit in the instant between that check and the change isn't noticed.
 - An interrupted `apply` may leave a link named .iconslim-draft, which the next one removes. A
   regular file of that name is never removed, and stops `apply` from making links beside it.
+
+### Packs
+- A pack is planned, counted and named as if every link had been replaced by a copy of what it leads
+  to. So a file that lookups only tried through a link is left alone, and listed as untried.
+- A set is all the remaining icons of one name in one theme. In a pack, no icon could go alone and
+  no set could go whole. Where either of two could stay, the choice is as for a plan.
+- All other files and folders are copied, even emptied folders, but not .git folders or
+  .iconslim-draft links. The same input gives the same copy.
+- A copy stays private or executable if its original is. Its other permissions, its owner and its
+  times are those of a new file, and so are OUT's own.
+- `pack` exits with 2 if OUT exists in any form, or else if it would be inside the icon folder. The
+  folder above OUT has to exist.
+- It refuses whatever `plan` refuses in the folder, and names what it can't copy: an unreadable
+  file, a pipe, a folder link whose copy would never end, or a name like its own temporary folder's.
+  `plan --pack` and `why --pack` refuse such a folder too, but `why` only reads the icons.
+- `pack` stops if a file is edited while it runs, unless that file has been dealt with already.
+- A failure leaves no OUT, unless only the printing failed. So if OUT is complete and the disk then
+  fails to confirm its name, `pack` warns and succeeds.
+- A kill may leave .partial-tree-of-OUT beside OUT. The next `pack` to that OUT clears it away, even
+  if it's then refused. While one `pack` runs, another to the same OUT fails.

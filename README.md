@@ -42,6 +42,10 @@ The exact size and scale come first, along with the scalable folders, and then t
 measured in screen pixels (size times scale). A name is shortened at its last dash, from
 `edit-copy-all` to `edit-copy` to `edit`. Parents are searched depth first.
 
+If an optional theme is missing, its parents are assumed to be searched still, even if it's the
+theme that was asked for. Permissions aren't compared, only bytes, so a copy that everyone can read
+may give way to one that only its owner can.
+
 ## What's proved, checked and tested
 **Proved of every plan.** These proofs start from a survey of the folder: which files each lookup
 tries, which file is behind each link, which links lead to each file, and which theme a file is in.
