@@ -1,4 +1,4 @@
-// Removes icons one at a time, and only if no search would then show another picture.
+// Removes icons, alone or together, and only if no search would then show another picture.
 import ./catalog { IconId }
 
 // Two icons have the same number just when they have the same bytes.
@@ -28,7 +28,18 @@ pub type Pruning {
   claim every id in @removals { id < @pictures.size }
   claim every id, is_removed in @is_removed { is_removed == @removals.any(gone => gone == id) }
 
-  claim keeps_answers(@searches, @pictures, @removals)
+  claim ends_with_same_answers(@searches, @pictures, @removals)
+
+// After all of the removals, every search shows what it did at first, or else still nothing.
+pub spec fn ends_with_same_answers(
+  searches: [List<IconId>],
+  pictures: [Picture],
+  removals: [IconId],
+) -> Bool {
+  every search in searches {
+    picture(pictures, first_left(search, removals)) == picture(pictures, search.first())
+  }
+}
 
 // After each of the removals, every search shows what it did at first, or else still nothing.
 pub spec fn keeps_answers(
@@ -55,6 +66,19 @@ pub spec fn Need.is_true(
     and first_left(search, removals) == icon
     and first_left(search, removals + [icon]) == @fallback
     and picture(pictures, @fallback) != picture(pictures, icon)
+}
+
+// The search would show something else if all of these icons went too.
+pub spec fn Need.holds_all(
+  self,
+  searches: [List<IconId>],
+  pictures: [Picture],
+  removals: [IconId],
+  icons: [IconId],
+) -> Bool {
+  searches.get(@search) is some(search)
+    and first_left(search, removals + icons) == @fallback
+    and picture(pictures, @fallback) != picture(pictures, first_left(search, removals))
 }
 
 // What a search finds once these icons are gone.
@@ -129,6 +153,9 @@ pub fn Pruning.remove_unless_needed(edit self, icon: IconId) -> Need? {
   claim result == (old self).need(icon)
   claim @searches == old @searches and @pictures == old @pictures
   claim @removals == if result is none { old @removals + [icon] } else { old @removals }
+  claim if keeps_answers(@searches, @pictures, old @removals) {
+    keeps_answers(@searches, @pictures, @removals)
+  }
 
   need = @need(icon)
   if need is none {
@@ -137,4 +164,72 @@ pub fn Pruning.remove_unless_needed(edit self, icon: IconId) -> Need? {
   }
 
   need
+}
+
+fn Pruning.find_outside(self, search: Size, going: Set<IconId>) -> IconId? {
+  claim result == first_left(@searches[search], @removals + going.keys())
+
+  for id in @searches[search] {
+    if not @is_removed[id] and not going.has(id) { return id }
+  }
+
+  none
+}
+
+// Returns the first search that uses this icon, and would change if all of `going` went.
+pub fn Pruning.need_among(self, icon: IconId, going: Set<IconId>) -> Need? {
+  claim if result is some(need) {
+    need.holds_all(@searches, @pictures, @removals, going.keys())
+  }
+
+  claim if result is none {
+    every search in @searches {
+      if first_left(search, @removals) == icon {
+        picture(@pictures, first_left(search, @removals + going.keys())) == picture(@pictures, icon)
+      }
+    }
+  }
+
+  for search in @tried_by[icon] {
+    if @answer(search) != icon { continue }
+    fallback = @find_outside(search, going)
+    is_same = fallback is some(other) and @pictures[other] == @pictures[icon]
+    if not is_same { return Need { search, fallback } }
+  }
+
+  none
+}
+
+// Removes all of the icons, or none of them if one is needed. They may be able to go together
+// where none could go alone, so the answers are only kept once the last has gone.
+pub fn Pruning.remove_together(edit self, icons: [IconId]) -> Need? {
+  claim @searches == old @searches and @pictures == old @pictures
+  claim @removals == if result is none { old @removals + icons } else { old @removals }
+
+  going = Set.of(icons)
+  for icon in icons {
+    if @need_among(icon, going) is some(need) { return need }
+  }
+
+  prove every search in @searches {
+    picture(@pictures, first_left(search, @removals + icons)) == picture(@pictures, search.first())
+  } by {
+    same_icons_gone(search, @removals + icons, @removals + going.keys())
+    answer_stays(search, @removals, icons)
+  }
+
+  for icon in icons { @is_removed[icon] = true }
+  @removals.extend(icons)
+  none
+}
+
+proof fn same_icons_gone(search: [IconId], gone: [IconId], same: [IconId]) {
+  require every id: IconId { gone.has(id) == same.has(id) }
+  claim first_left(search, gone) == first_left(search, same)
+}
+
+// A search is only affected if the icon that it uses goes.
+proof fn answer_stays(search: [IconId], gone: [IconId], going: [IconId]) {
+  claim first_left(search, gone + going) == first_left(search, gone)
+    or (first_left(search, gone) is some(id) and going.has(id))
 }

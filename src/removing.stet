@@ -42,6 +42,7 @@ pub fn dependent(survey: Survey, pruned: Pruning, id: IconId) -> Dependent? {
 // run that picks up after an interruption reaches the same end.
 pub fn remove_all(survey: Survey, ranked: [IconId]) -> Pruning {
   claim result.searches == survey.catalog.searches and result.pictures == survey.pictures
+  claim pruning.keeps_answers(result.searches, result.pictures, result.removals)
   claim leaves_no_link_dangling(survey, result.removals)
 
   var pruned = Pruning.new(survey.catalog.searches, survey.pictures)
