@@ -137,6 +137,12 @@ fn nearby(config: Config, query: Query) -> List<Folder> {
   }
 }
 
+// Names the set of a path such as dark/16/pen.png, as "pen in dark".
+pub fn set_of(path: Str) -> Text {
+  parts = path.split('/').list()
+  "{parts[parts.size - 1].cut('.').0} in {parts[0]}"
+}
+
 // With so few names and pictures, copies often cover for each other or hide one another.
 pub fn random_world(seed: u64) -> World {
   var rng = random.new(seed)
@@ -223,6 +229,27 @@ pub fn random_lineage(seed: u64) -> World {
     extensions: ["png"],
     order: if rng.below(2) == 0 { [:size, :theme] } else { [:theme, :size] },
     max_distance: 8,
+  }
+
+  World { config, files, links: Map() }
+}
+
+// Each name in each theme is drawn in one of a few styles, with a picture for each size. So sets
+// often repeat one another, and `random_world` seldom has one that can only go whole.
+pub fn random_sets(seed: u64) -> World {
+  var rng = random.new(seed), files = Map<Text, Text>()
+  config = random_config(edit rng)
+  folders = config.folders.filter(folder => folder.size is not none or rng.below(4) == 0)
+  for theme, _ in config.themes {
+    for name in ["a", "a-b", "a-b-c", "z"] {
+      if rng.below(4) == 0 { continue }
+      style = rng.below(4) / 3
+      for folder in folders {
+        if rng.below(12) == 0 { continue }
+        extension = if rng.below(6) == 0 { "svg" } else { "png" }
+        files["{theme}/{folder.path}/{name}.{extension}"] = "{style} at {folder.path}"
+      }
+    }
   }
 
   World { config, files, links: Map() }

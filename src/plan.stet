@@ -113,7 +113,7 @@ data Worth { is_required: Bool, generality: Int, brevity: Int, plainness: Int, p
 Worth is Ordered
 
 // Puts the icons that others fall back on last: those in base themes, with short names, at scale 1.
-fn ranked(survey: Survey) -> List<IconId> {
+pub fn ranked(survey: Survey) -> List<IconId> {
   claim every id: IconId { result.has(id) == (id < survey.catalog.icons.size) }
 
   config = survey.config

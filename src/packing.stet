@@ -1,0 +1,92 @@
+// Decides which icons a pack leaves out. The survey has to be of a tree with no links.
+import ./catalog { IconId }
+import ./plan
+import ./pruning { Need, Pruning }
+import ./removing
+import ./search
+import ./survey { Survey }
+import ./tree
+
+// A stand-in answers a lookup that the icon used to. There's none if no lookup reached it.
+pub type Fate = left_out(stand_in: IconId?) | packed(Need)
+
+// The icons of one name in one theme, across folders and extensions.
+data IconSet { name: Text, theme: Text, members: List<IconId> }
+
+// What's left of a set, and a lookup that would change if it all went.
+pub data HeldSet { name: Text, theme: Text, members: List<IconId>, need: Need }
+
+// `fates` has an entry for each icon, and `sets` for each set with several that are packed.
+pub data Pack { fates: List<Fate>, left_out: List<IconId>, sets: List<HeldSet> }
+
+pub fn make(survey: Survey) -> Pack {
+  sets = find_sets(survey)
+  pruned = remove_all(survey, take_turns(plan.ranked(survey), sets))
+  stand_ins = removing.find_stand_ins(survey, pruned)
+  fates: List<Fate> = survey.ids().map(id => {
+    if pruned.is_removed[id] { return :left_out(stand_ins[id]) }
+    :packed(pruned.need(id) else panic("an icon that nothing holds has been removed"))
+  })
+
+  Pack { fates, sets: sets.filter_map(set => hold(pruned, set)), left_out: pruned.removals }
+}
+
+// An extension may have a dot in it, so one file can have two names, and be in two sets.
+fn find_sets(survey: Survey) -> List<IconSet> {
+  config = survey.config
+  names = Set.of(config.names.flat_map(name => search.names_tried(config, name)))
+  endings = config.extensions.map(extension => ".{extension}")
+  var sets = Map<(Text, Text), List<IconId>>()
+  for id in survey.ids() {
+    path = survey.path(id)
+    for ending in endings {
+      if tree.last_part(path).strip_suffix(ending) is some(name) and names.has(name) {
+        sets.get_or_insert((copy name, copy tree.top_folder(path)), []).push(id)
+      }
+    }
+  }
+
+  sets.map(((name, theme), members) => IconSet { name, theme, members })
+}
+
+// Returns the groups of icons that may go, in the order to try them: each icon alone, and each set
+// just before its first. So the ranking decides between two sets, as it does between two icons.
+fn take_turns(ranking: [IconId], sets: [IconSet]) -> List<List<IconId>> {
+  var ranks = List.filled(ranking.size, 0)
+  for rank, id in ranking { ranks[id] = rank }
+  var turns = sets.map(set => set.members).filter(members => members.size > 1)
+  for id in ranking { turns.push([id]) }
+  turns.sort_by_int(group => group.map(id => ranks[id]).min() else panic("no group is empty"))
+  turns
+}
+
+// Removes groups until no more can go. The next is always the first that can.
+fn remove_all(survey: Survey, take turns: List<List<IconId>>) -> Pruning {
+  var pruned = Pruning.new(survey.catalog.searches, survey.pictures), groups = turns
+  var untried = Heap.of(List.filled_by(groups.size, turn => turn), (a, b) => a < b)
+  var waiting_for = List.filled(survey.pictures.size, List<Int>())
+  while untried.pop((a, b) => a < b) is some(turn) {
+    edit group = groups[turn]
+    group.retain(id => not pruned.is_removed[id])
+    if pruned.remove_together(group) is some(need) {
+      // That lookup holds the group for as long as the fallback stays.
+      if need.fallback is some(blocker) { waiting_for[blocker].push(turn) }
+    } else {
+      for id in group {
+        for freed in waiting_for[id] { untried.push(freed, (a, b) => a < b) }
+      }
+    }
+  }
+
+  pruned
+}
+
+// Names the first lookup that holds the set. It's none unless several of its icons remain.
+fn hold(pruned: Pruning, set: IconSet) -> HeldSet? {
+  members = set.members.filter(id => not pruned.is_removed[id])
+  if members.size < 2 { return none }
+  going = Set.of(members)
+  needs = members.filter_map(id => pruned.need_among(id, going))
+  need = needs.min_by(need => need.search) else panic("a set that nothing holds has been removed")
+  HeldSet { name: set.name, theme: set.theme, members, need }
+}
