@@ -26,7 +26,7 @@ pub fn scan(folder: io.Folder) -> Scan {
   }
 
   var nodes = Map<Text, Node>(), stats = Map<Text, system.Stat>(), drafts = List<Text>()
-  for entry in folder.walk("", path => path != ".git" and not path.ends_with("/.git")) {
+  for entry in folder.walk("", path => not tree.is_git(path)) {
     if entry.stat.kind == :link and entry.name == draft_beside(entry.name) {
       drafts.push(entry.name)
       continue

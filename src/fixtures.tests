@@ -1,6 +1,7 @@
 // What the tests of several modules share.
 import ./catalog { Lookup, Request }
 import ./config { Config }
+import ./flat { Flat }
 import ./model { Query, World }
 import ./plan { Change }
 import ./survey { Gallery, Survey }
@@ -40,13 +41,28 @@ pub fn tree_of(lines: [Str]) -> Tree {
   Tree { nodes }
 }
 
+fn tree_with_themes(config: Config, lines: [Str]) -> Tree {
+  var tree = tree_of(lines.map(line => line.cut_text(" = ").0))
+  for theme, _ in config.themes { tree.nodes[theme] = :folder }
+  tree
+}
+
+fn word_at(lines: [Str], path: Str) -> Text {
+  lines.filter_map(line => line.strip_prefix("{path} = "))[0]
+}
+
 // Surveys lines such as "light/16/brush.png = red", where a word stands for the file's bytes.
 pub fn survey_of(config: Config, lines: [Str]) -> Survey {
-  var tree = tree_of(lines.map(line => line.cut_text(" = ").0)), gallery = Gallery.new()
-  for theme, _ in config.themes { tree.nodes[theme] = :folder }
-  survey.take_survey(config, tree, path => {
-    gallery.number(lines.filter_map(line => line.strip_prefix("{path} = "))[0].bytes)
-  })
+  var gallery = Gallery.new()
+  tree = tree_with_themes(config, lines)
+  survey.take_survey(config, tree, path => gallery.number(word_at(lines, path).bytes))
+}
+
+// Like `survey_of`, for the copy with no links.
+pub fn flat_of(config: Config, lines: [Str]) -> Flat {
+  var gallery = Gallery.new()
+  tree = tree_with_themes(config, lines)
+  flat.take_survey(config, tree, path => gallery.number(word_at(lines, path).bytes))
 }
 
 pub fn survey_world(world: World) -> Survey {

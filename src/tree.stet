@@ -154,5 +154,7 @@ pub fn parent(path: Str) -> Str { path[..path.find_last('/') else 0] }
 
 pub fn last_part(path: Str) -> Str { path.cut_last('/').1 else path }
 
+pub fn is_git(folder: Str) -> Bool { last_part(folder) == ".git" }
+
 // For a path in a theme, this is the theme's name.
 pub fn top_folder(path: Str) -> Str { path.cut('/').0 }

@@ -1,0 +1,81 @@
+// The icon folder as it would be if every link were replaced by a copy of what it leads to.
+import ./catalog
+import ./config { Config }
+import ./pruning { Picture }
+import ./survey { Survey }
+import ./tree as trees { Node, Tree }
+
+// For each path in a copy, the real file or folder that it's copied from. A folder comes before
+// what's in it.
+pub type Sources = Map<Text, Text>
+
+// `survey` is of the copy, and `pictures` goes by the real files that were read for it.
+pub data Flat { sources: Sources, pictures: Map<Text, Picture>, survey: Survey }
+
+// Fails with `catalog.Unusable` if a plan would, or if something can't be copied.
+pub fn take_survey<E>(config: Config, tree: Tree, picture_in: fn(Str) -> Picture fails E) -> Flat {
+  catalog.check_usable(config, tree)
+  sources = find_sources(tree)
+  var pictures = Map<Text, Picture>()
+  survey = survey.take_survey(config, copied(tree, sources), path => {
+    pictures.get_or_insert_by(sources[path], () => picture_in(sources[path]))
+  })
+
+  Flat { sources, pictures, survey }
+}
+
+// Returns the tree that copying these would make.
+pub fn copied(tree: Tree, sources: Sources) -> Tree {
+  var nodes = Map<Text, Node>()
+  for path, source in sources { nodes[path] = tree.nodes[source] }
+  Tree { nodes }
+}
+
+// A folder whose contents are still to be copied, and the links that were followed to reach it.
+data Visit { path: Text, source: Text, links: List<Text> }
+
+fn find_sources(tree: Tree) -> Sources {
+  var contents = Map<Text, List<Str>>()
+  for path, _ in tree.nodes { contents.get_or_insert(trees.parent(path), []).push(path) }
+
+  var sources = Map<Text, Text>()
+  var waiting: List<Visit> = [Visit { path: "", source: "", links: [] }]
+  while waiting.pop() is some(visit) {
+    entries = contents.get(visit.source) else continue
+    for entry in entries {
+      path = trees.join(visit.path, trees.last_part(entry))
+      source = source_of(tree, entry)
+      if tree.is_folder(source) {
+        if trees.is_git(path) { continue }
+        links = if source == entry { visit.links } else { visit.links + [copy entry] }
+        check_folder(entry, source, links)
+        waiting.push(Visit { path, source, links })
+      } else if tree.nodes[source] is :special {
+        fail refusal("{source} can't be copied, since it isn't a regular file")
+      }
+
+      sources[path] = source
+    }
+  }
+
+  sources
+}
+
+fn source_of(tree: Tree, entry: Str) -> Text {
+  if tree.nodes[entry] is not :link(_) { return entry }
+  tree.destination(entry) else panic("every link has been checked")
+}
+
+fn check_folder(entry: Str, source: Str, links: [Text]) {
+  // Copying a folder that holds one of those links would lead back here.
+  if links.any(link => source == "" or link.starts_with("{source}/")) {
+    fail refusal("the link {entry} can't be copied, since its copy would never end")
+  }
+
+  // What's in one hasn't been scanned, so its copy would be empty.
+  if trees.is_git(source) {
+    fail refusal("the link {entry} can't be copied, since it leads to a .git folder")
+  }
+}
+
+fn refusal(problem: Str) -> catalog.Unusable { catalog.Unusable { problems: [problem] } }
