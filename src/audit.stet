@@ -1,8 +1,9 @@
 // Checks a finished plan without trusting how it was made: it makes the changes to a copy of the
 // tree, follows every link, and repeats every lookup.
 import ./answers
-import ./catalog
+import ./catalog { IconId }
 import ./config { Config }
+import ./flat { Flat, Sources }
 import ./plan { Change }
 import ./pruning { Picture }
 import ./snapshot { Snapshot }
@@ -56,6 +57,29 @@ pub fn rehearse(take tree: Tree, changes: [Change]) -> Tree {
   }
 
   after
+}
+
+// What to write in a pack, and the picture that each icon among the sources has to have. Like
+// `Approved`, it can only be made here.
+pub type ApprovedPack { pub readonly sources: Sources, pub readonly pictures: Map<Text, Picture> }
+
+// The pack is compared with the real folder, links and all, so a slip in replacing those shows too.
+pub fn approve_pack(original: Tree, whole: Flat, left_out: [IconId]) -> ApprovedPack {
+  config = whole.survey.config
+  gone = Set.of(left_out.map(id => whole.survey.path(id)))
+  var sources = copy whole.sources, pictures = Map<Text, Picture>()
+  sources.retain((path, _) => not gone.has(path))
+  for path, source in sources {
+    if whole.pictures.get(source) is some(picture) { pictures[path] = picture }
+  }
+
+  after = flat.copied(original, sources)
+  answers.compare(
+    config,
+    Snapshot.new(config, original, whole.pictures),
+    Snapshot.new(config, after, pictures),
+  )
+  ApprovedPack { sources, pictures: whole.pictures }
 }
 
 // The surveys have to share a configuration and a numbering of pictures.

@@ -1,7 +1,9 @@
 import random
 import ./catalog { Request }
 import ./config { Theme }
-import ./fixtures { after, query_of, survey_of, survey_world, three_themes }
+import ./fixtures {
+  after, flat_of, tree_with_themes, query_of, survey_of, survey_world, three_themes,
+}
 import ./model { Query, World }
 
 fn audit(changes: [Change]) -> Text {
@@ -119,4 +121,21 @@ test "refuses just the removals that change one of the model's answers" (seed: u
   }
 
   expect not model.queries(start.config).any(query => is_changed(start, end, query))
+}
+
+test "a pack is refused if it changes an answer of the real folder" {
+  lines: List<Str> = [
+    "light/16/brush.png = a",
+    "dark/16/brush.png -> ../../light/16/brush.png",
+    "light/16/edit.png = b",
+  ]
+  tree = tree_with_themes(three_themes(), lines)
+  var whole = flat_of(three_themes(), lines)
+  ids = Map.of(whole.survey.ids(), id => ("{whole.survey.path(id)}", id))
+  (light, dark) = (ids["light/16/brush.png"], ids["dark/16/brush.png"])
+  expect approve_pack(tree, whole, [dark]).sources.size == whole.sources.size - 1
+  expect approve_pack(tree, whole, [light]) fails answers.ChangedAnswer { .. }
+
+  whole.sources["dark/16/brush.png"] = "light/16/edit.png"
+  expect approve_pack(tree, whole, []) fails answers.ChangedAnswer { .. }
 }

@@ -4,6 +4,7 @@ import io
 import system
 import ./audit { Approved }
 import ./config { Config }
+import ./flat { Flat }
 import ./losses
 import ./plan { Change, Plan }
 import ./pruning { Picture }
@@ -47,6 +48,17 @@ pub fn scan(folder: io.Folder) -> Scan {
 // Only reads the files that some lookup tries.
 pub fn read_survey(folder: io.Folder, scan: Scan, config: Config, edit gallery: Gallery) -> Survey {
   survey.take_survey(config, scan.tree, path => gallery.number(folder.read(path)))
+}
+
+pub fn read_flat(folder: io.Folder, scan: Scan, config: Config, edit gallery: Gallery) -> Flat {
+  flat.take_survey(config, scan.tree, path => gallery.number(folder.read(path)))
+}
+
+// A pack copies the files that lookups don't try, too.
+pub fn check_readable(folder: io.Folder, scan: Scan, whole: Flat) {
+  for path, node in scan.tree.nodes {
+    if node is :file(_) and not whole.pictures.has(path) { _ = folder.open(path) }
+  }
 }
 
 // A file that we may not read isn't known to be a copy, so it doesn't silence a warning.

@@ -41,7 +41,7 @@ pub fn tree_of(lines: [Str]) -> Tree {
   Tree { nodes }
 }
 
-fn tree_with_themes(config: Config, lines: [Str]) -> Tree {
+pub fn tree_with_themes(config: Config, lines: [Str]) -> Tree {
   var tree = tree_of(lines.map(line => line.cut_text(" = ").0))
   for theme, _ in config.themes { tree.nodes[theme] = :folder }
   tree

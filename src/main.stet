@@ -10,6 +10,8 @@ import ./catalog { Request }
 import ./config { Config, Measure }
 import ./disk
 import ./explain
+import ./flat { Flat }
+import ./packing
 import ./plan
 import ./report
 import ./survey { Gallery, Survey }
@@ -21,12 +23,16 @@ data Options {
 }
 
 type Command =
-  | plan(icons: cli.File)  // preview the changes and the savings
+  | plan(icons: cli.File, Subject)  // preview the changes and the savings
   | apply(icons: cli.File)  // make those changes
   | why(icons: cli.File, files: Files)  // explain the fate of files, named as in light/16/pen.png
   | lookup(icons: cli.File, name: Text, Wanted)  // show the files that one lookup tries
 
 type Files = List<Text> where it.size > 0
+
+data Subject {
+  pack: Bool,  // describe what pack would do, and not apply
+}
 
 data Wanted {
   theme: Text,
@@ -36,6 +42,7 @@ data Wanted {
 }
 
 Options is cli.Cli { config as "--config FILE", command as "COMMAND" }
+Subject is cli.Cli
 Wanted is cli.Cli { without as "--without THEME" }
 
 // Nothing is written except by `disk.apply`, which only takes changes that passed the audit.
@@ -70,6 +77,15 @@ fn read_survey(options: Options, folder: io.Folder) -> Survey {
   disk.read_survey(folder, disk.scan(folder), config, edit gallery)
 }
 
+// The same goes for this gallery.
+fn read_flat(options: Options, folder: io.Folder) -> (disk.Scan, Flat) {
+  config = read_config(folder, options.config)
+  scan = disk.scan(folder)
+  var gallery = Gallery.new()
+  whole = disk.read_flat(folder, scan, config, edit gallery)
+  (scan, whole)
+}
+
 // The lock waits for any `apply` to finish.
 fn preview(options: Options, icons: Path) {
   claim before print(_) { audit.approve returned _ }
@@ -81,6 +97,18 @@ fn preview(options: Options, icons: Path) {
   _ = audit.approve(survey, plan.changes(survey))
   lost = disk.find_losses(folder, survey, plan)
   print(report.preview(survey, plan, lost) + report.totals(survey, plan, is_done: false))
+}
+
+fn preview_pack(options: Options, icons: Path) {
+  claim before print(_) { audit.approve_pack returned _ }
+
+  folder = io.Folder.open_to_read(icons)
+  _lock = folder.lock(shared: true)
+  (scan, whole) = read_flat(options, folder)
+  disk.check_readable(folder, scan, whole)
+  pack = packing.make(whole.survey)
+  _ = audit.approve_pack(scan.tree, whole, pack.left_out)
+  print(report.of_pack(whole.survey, pack, is_done: false))
 }
 
 fn apply(options: Options, icons: Path) {
@@ -144,7 +172,8 @@ fn run(options: Options) {
   claim if options.command is not :apply(_) { disk.apply never called }
 
   match options.command {
-    :plan(icons) => preview(options, icons.path())
+    :plan(icons, subject) if subject.pack => preview_pack(options, icons.path())
+    :plan(icons, _) => preview(options, icons.path())
     :apply(icons) => apply(options, icons.path())
     :why(icons, files) => say_why(options, icons.path(), files)
     :lookup(icons, name, wanted) => look_up(options, icons.path(), name, wanted)

@@ -1,4 +1,5 @@
 // These tests run the real main on a simulated machine.
+import file_details
 import server/scenarios {
   CommandResult, check_concurrent, main_host, read_file, run_command, write_file,
 }
@@ -196,4 +197,94 @@ table Concurrent | arguments: Str {
 test "two commands at once act as if one ran after the other" with scenarios {
   set_time_limit(120s)
   with_icons(() => check_concurrent(each(Concurrent.all).arguments, each(Concurrent.all).arguments))
+}
+
+const pen_config = `
+  {
+    "themes": {"light": {}, "dark": {"parents": ["light"]}},
+    "names": ["pen"], "sizes": [16, 32], "scales": [1],
+    "folders": [{"path": "16", "size": 16}, {"path": "32", "size": 32}],
+    "extensions": ["png"], "order": ["size", "name", "theme"]
+  }
+  `
+
+// Dark's pens can only go together.
+fn with_pens(scene: fn()) {
+  files: List<(Str, [u8])> = [("icons/iconslim.json", pen_config), ("icons/LICENSE", "free\n")]
+  scenarios.run(main, autostart: false, files: files, () => {
+    for theme in ["light", "dark"] {
+      draw("{theme}/16/pen.png", "a")
+      draw("{theme}/32/pen.png", "b")
+    }
+
+    scene()
+  })
+}
+
+fn in_icons(change: fn(io.Folder) fails io.Error) {
+  main_host().run_function(() => {
+    change(io.Folder.open_to_edit("icons")) catch e { panic("{e}") }
+  })
+}
+
+test "plan --pack lists what's left out and what's left alone" with scenarios {
+  config = `
+    {
+      "themes": {
+        "light": {},
+        "dark": {"parents": ["light"], "optional": true},
+        "contrast": {"parents": ["dark"]}
+      },
+      "names": ["brush", "pen"], "sizes": [16, 32], "scales": [1],
+      "folders": [
+        {"path": "16", "size": 16}, {"path": "32", "size": 32}, {"path": "512", "size": 512}
+      ],
+      "extensions": ["png"], "order": ["size", "name", "theme"]
+    }
+    `
+  scenarios.run(main, autostart: false, files: [("icons/iconslim.json", config)], () => {
+    for (theme, name, small, large) in [
+      ("light", "pen", "a", "b"),
+      ("dark", "pen", "c", "d"),
+      ("contrast", "pen", "c", "d"),
+      ("light", "brush", "e", "f"),
+      ("contrast", "brush", "e", "f"),
+    ] {
+      draw("{theme}/16/{name}.png", small)
+      draw("{theme}/32/{name}.png", large)
+    }
+
+    draw("light/512/pen.png", "master")
+    draw("light/16/old.png", "old")
+    expect run_command("plan icons --pack") == printed([
+      "Left out:",
+      "  contrast/16/brush.png: light/16/brush.png stands in",
+      "  contrast/32/brush.png: light/32/brush.png stands in",
+      "  light/512/pen.png: no lookup reaches it",
+      "",
+      "Left alone, since no listed lookup tries them:",
+      "  light/16/old.png",
+      "",
+      "Checked 16 lookups, of which 0 found nothing. No answer changes.",
+      "Would pack 8 of 11 icons, saving 300 of 1,100 bytes (27%).",
+    ])
+  })
+}
+
+test "a pack's totals keep their form when there are no icons" with scenarios {
+  with_pens(() => {
+    write_file("icons/iconslim.json", pen_config.replace("png", "svg"))
+    expect run_command("plan icons --pack") == printed([
+      "Checked 4 lookups, of which 4 found nothing. No answer changes.",
+      "Would pack 0 of 0 icons, saving 0 of 0 bytes (0%).",
+    ])
+  })
+}
+
+test "a file that can't be read is named, even if it isn't an icon" with scenarios {
+  with_pens(() => {
+    path = each("LICENSE", "dark/16/pen.png")
+    in_icons(folder => file_details.set_metadata(folder, path, mode: 0))
+    expect run_command("plan icons --pack") == refused(1, "\"icons/{path}\": access is denied")
+  })
 }

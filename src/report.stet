@@ -2,6 +2,7 @@
 import ./audit
 import ./catalog { Catalog, Icon, IconId }
 import ./explain
+import ./packing { Pack }
 import ./plan { Plan }
 import ./pruning { Picture }
 import ./survey { Survey }
@@ -25,11 +26,15 @@ fn path_and_file(icon: Icon) -> Text {
 pub fn preview(survey: Survey, plan: Plan, lost: Set<Picture>) -> List<Text> {
   section("Changes:", steps(survey, plan, lost))
     + section("Surprising survivors:", explain.surprises(survey, plan))
-    + section("Left alone, since no listed lookup tries them:", untried(survey))
+    + left_alone(survey)
     + section(
       "Needed but left empty, so add a file if git has to keep them:",
       emptied(survey, plan),
     )
+}
+
+fn left_alone(survey: Survey) -> List<Text> {
+  section("Left alone, since no listed lookup tries them:", untried(survey))
 }
 
 fn section(title: Str, lines: [Text]) -> List<Text> {
@@ -97,19 +102,25 @@ fn bytes_saved(survey: Survey, plan: Plan, id: IconId) -> Int {
   }
 }
 
-pub fn totals(survey: Survey, plan: Plan, is_done: Bool) -> List<Text> {
+fn count_lookups(survey: Survey) -> Text {
   lookups = survey.catalog.searches.size
   unanswered = survey.catalog.searches.count(search => search.is_empty())
-  checked =
-    "Checked {lookups.with_noun("lookup")}, of which {unanswered.with_commas()} found nothing."
+  "Checked {lookups.with_noun("lookup")}, of which {unanswered.with_commas()} found nothing."
+}
+
+fn describe_saving(survey: Survey, saved: Int) -> Text {
+  total = survey.ids().sum(id => survey.size(id))
+  percent = if total == 0 { 0 } else { saved * 100 / total }
+  "saving {saved.with_commas()} of {total.with_noun("byte")} ({percent}%)"
+}
+
+pub fn totals(survey: Survey, plan: Plan, is_done: Bool) -> List<Text> {
+  checked = count_lookups(survey)
   if plan.steps().is_empty() { return [checked, "There's nothing to slim."] }
 
   linked = plan.links.size.with_commas()
   icons = "{plan.removals.size.with_commas()} of {plan.fates.size.with_noun("icon")}"
-  saved = plan.steps().sum(id => bytes_saved(survey, plan, id))
-  total = survey.ids().sum(id => survey.size(id))
-  percent = if total == 0 { 0 } else { saved * 100 / total }
-  saving = "saving {saved.with_commas()} of {total.with_noun("byte")} ({percent}%)"
+  saving = describe_saving(survey, plan.steps().sum(id => bytes_saved(survey, plan, id)))
   [
     "{checked} No answer changes.",
     if is_done {
@@ -117,5 +128,22 @@ pub fn totals(survey: Survey, plan: Plan, is_done: Bool) -> List<Text> {
     } else {
       "Would remove {icons} and link {linked}, {saving}."
     },
+  ]
+}
+
+// `survey` is of the copy with no links.
+pub fn of_pack(survey: Survey, pack: Pack, is_done: Bool) -> List<Text> {
+  left_out = pack.left_out.sorted_by(id => survey.path(id)).map(id => match pack.fates[id] {
+    :left_out(some(stand_in)) => "{survey.path(id)}: {survey.path(stand_in)} stands in"
+    :left_out(none) => "{survey.path(id)}: no lookup reaches it"
+    :packed(_) => panic("an icon that's left out has that fate")
+  })
+
+  packed = pack.fates.count(fate => fate is :packed(_))
+  icons = "{packed.with_commas()} of {pack.fates.size.with_noun("icon")}"
+  saving = describe_saving(survey, pack.left_out.sum(id => survey.size(id)))
+  section("Left out:", left_out) + left_alone(survey) + [
+    "{count_lookups(survey)} No answer changes.",
+    "{if is_done { "Packed" } else { "Would pack" }} {icons}, {saving}.",
   ]
 }
