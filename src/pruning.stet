@@ -13,6 +13,7 @@ pub type Pruning {
   pub readonly removals: List<IconId>,  // in order
   pub readonly is_removed: List<Bool>,
   tried_by: List<List<Size>>,  // for each icon, the searches that have it
+  answers: List<IconId?>,      // what each search finds now, which saves passing over removed icons
 }
   claim @is_removed.size == @pictures.size and @tried_by.size == @pictures.size
   claim every search in @searches {
@@ -26,9 +27,19 @@ pub type Pruning {
   }
 
   claim every id in @removals { id < @pictures.size }
-  claim every id, is_removed in @is_removed { is_removed == @removals.any(gone => gone == id) }
+  claim are_marked(@is_removed, @removals)
+  claim are_current(@answers, @searches, @removals)
 
   claim ends_with_same_answers(@searches, @pictures, @removals)
+
+spec fn are_marked(is_removed: [Bool], removals: [IconId]) -> Bool {
+  every id, is_marked in is_removed { is_marked == removals.any(gone => gone == id) }
+}
+
+spec fn are_current(answers: [IconId?], searches: [List<IconId>], removals: [IconId]) -> Bool {
+  answers.size == searches.size
+    and every index, search in searches { answers[index] == first_left(search, removals) }
+}
 
 // After all of the removals, every search shows what it did at first, or else still nothing.
 pub spec fn ends_with_same_answers(
@@ -109,14 +120,12 @@ pub fn Pruning.new(searches: [List<IconId>], pictures: [Picture]) -> Pruning {
     removals: [],
     is_removed: List.filled(pictures.size, false),
     tried_by,
+    answers: searches.map(search => search.first().map(id => id)),
   }
 }
 
-fn Pruning.find(self, search: Size, also_gone: IconId?) -> IconId? {
-  claim result == first_left(
-    @searches[search],
-    if also_gone is some(id) { @removals + [id] } else { @removals },
-  )
+fn Pruning.find(self, search: Size, also_gone: IconId) -> IconId? {
+  claim result == first_left(@searches[search], @removals + [also_gone])
 
   for id in @searches[search] {
     if not @is_removed[id] and also_gone != id { return id }
@@ -126,7 +135,7 @@ fn Pruning.find(self, search: Size, also_gone: IconId?) -> IconId? {
 }
 
 // Returns the icon that a search finds now.
-pub fn Pruning.answer(self, search: Size) -> IconId? { @find(search, none) }
+pub fn Pruning.answer(self, search: Size) -> IconId? { @answers[search] }
 
 // Returns the first search that would change if this icon went too.
 pub fn Pruning.need(self, icon: IconId) -> Need? {
@@ -158,12 +167,53 @@ pub fn Pruning.remove_unless_needed(edit self, icon: IconId) -> Need? {
   }
 
   need = @need(icon)
-  if need is none {
+  if need is none { @remove([icon]) }
+  need
+}
+
+fn Pruning.remove(edit self, icons: [IconId]) {
+  proved require every icon in icons { icon < @pictures.size }
+  proved require ends_with_same_answers(@searches, @pictures, @removals + icons)
+  claim @searches == old @searches and @pictures == old @pictures
+  claim @removals == old @removals + icons
+
+  for at, icon in icons {
+    invariant @removals == old @removals + icons[..at]
+    invariant @is_removed.size == @pictures.size and are_marked(@is_removed, @removals)
+    invariant are_current(@answers, @searches, @removals)
+
+    spec before = @removals
     @is_removed[icon] = true
     @removals.push(icon)
+    prove every search in @searches {
+      first_left(search, @removals) == first_left(search, before)
+        or first_left(search, before) == icon
+    } by {
+      answer_stays(search, before, [icon])
+    }
+
+    for done, search in @tried_by[icon] {
+      invariant @answers.size == @searches.size
+      invariant every index, tried in @searches {
+        @answers[index] == first_left(tried, @removals)
+          or (@answers[index] == icon and @tried_by[icon][done..].has(index))
+      }
+
+      if @answers[search] == icon {
+        @answers[search] = first_unmarked(@searches[search], @is_removed)
+      }
+    }
+  }
+}
+
+fn first_unmarked(search: [IconId], is_removed: [Bool]) -> IconId? {
+  claim result == search.first_where(id => is_removed.get(id) == false)
+
+  for id in search {
+    if not is_removed[id] { return id }
   }
 
-  need
+  none
 }
 
 fn Pruning.find_outside(self, search: Size, going: Set<IconId>) -> IconId? {
@@ -203,6 +253,7 @@ pub fn Pruning.need_among(self, icon: IconId, going: Set<IconId>) -> Need? {
 // Removes all of the icons, or none of them if one is needed. They may be able to go together
 // where none could go alone, so the answers are only kept once the last has gone.
 pub fn Pruning.remove_together(edit self, icons: [IconId]) -> Need? {
+  require every icon in icons { icon < @pictures.size }
   claim @searches == old @searches and @pictures == old @pictures
   claim @removals == if result is none { old @removals + icons } else { old @removals }
 
@@ -218,8 +269,7 @@ pub fn Pruning.remove_together(edit self, icons: [IconId]) -> Need? {
     answer_stays(search, @removals, icons)
   }
 
-  for icon in icons { @is_removed[icon] = true }
-  @removals.extend(icons)
+  @remove(icons)
   none
 }
 
