@@ -1,7 +1,9 @@
 // Says why each file meets its fate.
 import ./catalog { IconId, Lookup }
 import ./linking { Obstacle }
+import ./packing { Pack }
 import ./plan { Plan }
+import ./pruning { Need }
 import ./removing { Hold }
 import ./survey { Survey }
 import ./tree
@@ -30,6 +32,15 @@ pub fn surprises(survey: Survey, plan: Plan) -> List<Text> {
 
 // `path` is relative to the icon folder, and may pass through linked folders.
 pub fn file(survey: Survey, plan: Plan, path: Str) -> List<Text> {
+  any_file(survey, path, id => icon(survey, plan, id))
+}
+
+// `survey` is of the copy with no links.
+pub fn file_in_pack(survey: Survey, pack: Pack, path: Str) -> List<Text> {
+  any_file(survey, path, id => icon_in_pack(survey, pack, id))
+}
+
+fn any_file(survey: Survey, path: Str, explain_icon: fn(IconId) -> List<Text>) -> List<Text> {
   (folder, name) = if path.cut_last('/') is (before, some(after)) {
     (before, after)
   } else {
@@ -44,7 +55,7 @@ pub fn file(survey: Survey, plan: Plan, path: Str) -> List<Text> {
 
   id = survey.catalog.icons.find_where(icon => icon.path == real_path)
     else return ["{real_path} is left alone.", "  {why_left_alone(survey, real_path)}"]
-  icon(survey, plan, u32(id))
+  explain_icon(u32(id))
 }
 
 fn why_left_alone(survey: Survey, path: Str) -> Text {
@@ -60,11 +71,7 @@ fn why_left_alone(survey: Survey, path: Str) -> Text {
 fn icon(survey: Survey, plan: Plan, id: IconId) -> List<Text> {
   path = survey.path(id)
   match plan.fates[id] {
-    :removed(some(stand_in)) => [
-      "{path} goes.",
-      "  {survey.path(stand_in)} stands in, with the same bytes.",
-    ]
-    :removed(none) => ["{path} goes.", "  Every lookup that tries it finds another file first."]
+    :removed(stand_in) => gone(survey, path, stand_in)
     :linked(hold, target) => [
       "{path} becomes a link to {survey.path(target)}.",
       "  {why_held(survey, hold)}",
@@ -77,14 +84,35 @@ fn icon(survey: Survey, plan: Plan, id: IconId) -> List<Text> {
   }
 }
 
+fn icon_in_pack(survey: Survey, pack: Pack, id: IconId) -> List<Text> {
+  path = survey.path(id)
+  match pack.fates[id] {
+    :left_out(stand_in) => gone(survey, path, stand_in)
+    :packed(need) => {
+      sets = pack.sets.filter(set => set.members.has(id))
+      ["{path} stays.", "  {why_held(survey, :needed(need))}"] + sets.map(
+        set => "  If all of {set.name} in {set.theme} went, {outcome(survey, set.need)}."
+      )
+    }
+  }
+}
+
+fn gone(survey: Survey, path: Str, stand_in: IconId?) -> List<Text> {
+  reason = stand_in.map(id => "{survey.path(id)} stands in, with the same bytes.")
+    else "Every lookup that tries it finds another file first."
+  ["{path} goes.", "  {reason}"]
+}
+
 fn why_held(survey: Survey, hold: Hold) -> Text {
   match hold {
     :linked_from(link) => "No lookup needs it, but the link {link} would dangle without it."
-    :needed(need) => {
-      found = need.fallback.map(id => "{survey.path(id)}, which is another picture") else "nothing"
-      "If it went, {describe(survey.catalog.lookup(need.search))} would find {found}."
-    }
+    :needed(need) => "If it went, {outcome(survey, need)}."
   }
+}
+
+fn outcome(survey: Survey, need: Need) -> Text {
+  found = need.fallback.map(id => "{survey.path(id)}, which is another picture") else "nothing"
+  "{describe(survey.catalog.lookup(need.search))} would find {found}"
 }
 
 fn why_not_linked(survey: Survey, obstacle: Obstacle) -> Text {

@@ -65,12 +65,23 @@ pub fn flat_of(config: Config, lines: [Str]) -> Flat {
   flat.take_survey(config, tree, path => gallery.number(word_at(lines, path).bytes))
 }
 
-pub fn survey_world(world: World) -> Survey {
+fn tree_of_world(world: World) -> Tree {
   lines = world.files.keys() + world.links.map((path, target) => "{path} -> {target}")
-  var tree = tree_of(lines.map(line => line[..])), gallery = Gallery.new()
-  for theme, _ in world.config.themes { tree.nodes[theme] = :folder }
+  var tree = tree_with_themes(world.config, lines.map(line => line[..]))
   for path, contents in world.files { tree.nodes[path] = :file(contents.size) }
+  tree
+}
+
+pub fn survey_world(world: World) -> Survey {
+  var gallery = Gallery.new()
+  tree = tree_of_world(world)
   survey.take_survey(world.config, tree, path => gallery.number(world.files[path].bytes))
+}
+
+pub fn flat_world(world: World) -> Flat {
+  var gallery = Gallery.new()
+  tree = tree_of_world(world)
+  flat.take_survey(world.config, tree, path => gallery.number(world.files[path].bytes))
 }
 
 pub fn after(take start: World, change: Change) -> World {

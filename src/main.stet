@@ -24,8 +24,9 @@ data Options {
 
 type Command =
   | plan(icons: cli.File, Subject)  // preview the changes and the savings
-  | apply(icons: cli.File)  // make those changes
-  | why(icons: cli.File, files: Files)  // explain the fate of files, named as in light/16/pen.png
+  | apply(icons: cli.File)          // make those changes
+  // explain the fate of files, named as in light/16/pen.png
+  | why(icons: cli.File, files: Files, Subject)
   | lookup(icons: cli.File, name: Text, Wanted)  // show the files that one lookup tries
 
 type Files = List<Text> where it.size > 0
@@ -144,6 +145,14 @@ fn say_why(options: Options, icons: Path, files: [Text]) {
   print(files.flat_map(path => explain.file(survey, plan, path)))
 }
 
+fn say_why_in_pack(options: Options, icons: Path, files: [Text]) {
+  folder = io.Folder.open_to_read(icons)
+  _lock = folder.lock(shared: true)
+  (_, whole) = read_flat(options, folder)
+  pack = packing.make(whole.survey)
+  print(files.flat_map(path => explain.file_in_pack(whole.survey, pack, path)))
+}
+
 fn look_up(options: Options, icons: Path, name: Str, wanted: Wanted) {
   folder = io.Folder.open_to_read(icons)
   _lock = folder.lock(shared: true)
@@ -175,7 +184,8 @@ fn run(options: Options) {
     :plan(icons, subject) if subject.pack => preview_pack(options, icons.path())
     :plan(icons, _) => preview(options, icons.path())
     :apply(icons) => apply(options, icons.path())
-    :why(icons, files) => say_why(options, icons.path(), files)
+    :why(icons, files, subject) if subject.pack => say_why_in_pack(options, icons.path(), files)
+    :why(icons, files, _) => say_why(options, icons.path(), files)
     :lookup(icons, name, wanted) => look_up(options, icons.path(), name, wanted)
   }
 }

@@ -288,3 +288,37 @@ test "a file that can't be read is named, even if it isn't an icon" with scenari
     expect run_command("plan icons --pack") == refused(1, "\"icons/{path}\": access is denied")
   })
 }
+
+test "why --pack explains a link as the copy that takes its place" with scenarios {
+  with_pens(() => {
+    draw("dark/32/pen.png", "c")
+    expect run_command("apply icons") == printed([
+      "Changes:",
+      "  link   dark/16/pen.png to light/16/pen.png",
+      "",
+      "Checked 4 lookups, of which 0 found nothing. No answer changes.",
+      "Removed 0 of 4 icons and linked 1, saving 78 of 400 bytes (19%).",
+    ])
+    expect run_command("why icons dark/16/pen.png --pack") == printed([
+      "dark/16/pen.png stays.",
+      "  If it went, pen in dark at 16@1x would find dark/32/pen.png, which is another picture.",
+      "  If all of pen in dark went, pen in dark at 32@1x would find light/32/pen.png, which is another picture.",
+    ])
+  })
+}
+
+test "why --pack explains files that go, stay or are left alone" with scenarios {
+  with_pens(() => {
+    expect run_command("why icons --pack dark/32/pen.png light/32/pen.png LICENSE") == printed([
+      "dark/32/pen.png goes.",
+      "  light/32/pen.png stands in, with the same bytes.",
+      "light/32/pen.png stays.",
+      "  If it went, pen in light at 32@1x would find light/16/pen.png, which is another picture.",
+      "  If all of pen in light went, pen in light at 16@1x would find nothing.",
+      "LICENSE is left alone.",
+      "  No listed lookup tries it.",
+    ])
+    expect run_command("why icons dark/16 --pack")
+      == refused(2, "the icon folder has no file dark/16")
+  })
+}

@@ -48,6 +48,18 @@ pub fn World.chain(self, path: Str, missing: [Text]) -> List<Text> {
   [entry] + @chain((parts[..parts.size - 1] + [target]).join("/"), missing)
 }
 
+// Replaces every link by a copy of what it leads to. A linked folder is always one named 32.
+pub fn World.without_links(self) -> World {
+  var paths = @files.keys() + @links.keys()
+  names = Set.of(paths.filter_map(path => path.cut_text("/32/").1.map(name => "{name}")))
+  for link, _ in @links {
+    if link.ends_with("@2") { paths += names.map(name => "{link}/{name}") }
+  }
+
+  files = Map.of_pairs(paths.filter_map(path => @show([path], []).map(bytes => (path, bytes))))
+  World { config: @config, files, links: Map() }
+}
+
 // The bytes that files and links take up.
 pub fn World.size(self, path: Str) -> Int { (@files.get(path) else @links.get(path))?.size else 0 }
 

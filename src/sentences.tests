@@ -4,6 +4,7 @@ import ./explain
 import ./fixtures { after, survey_world }
 import ./losses
 import ./model { Query, World }
+import ./packing { Pack }
 import ./plan { Plan }
 import ./report
 import ./survey { Survey }
@@ -101,8 +102,12 @@ fn Run.expect_hold(self, path: Str, line: Str) {
   }
 
   some([lookup, found]) = blanks(line, "If it went, * would find *.") else panic("unknown: {line}")
+  expect @search_named(lookup).answer(@end).first() == path
+  @expect_outcome(without, lookup, found)
+}
+
+fn Run.expect_outcome(self, without: World, lookup: Str, found: Str) {
   search = @search_named(lookup)
-  expect search.answer(@end).first() == path
   expect without.show(search.paths, []) != @end.show(search.paths, [])
   expect found
     == (search.answer(without).first().map(it => "{it}, which is another picture") else "nothing")
@@ -263,4 +268,61 @@ test "the preview names just what changes, and all that it says is true" (seed: 
   expect report.totals(survey, run.plan, is_done: false)[1]
     == "Would remove {removed} of {run.tried.size.with_noun("icon")} and link {changed.size - removed}, "
       + "saving {saved.with_commas()} of {total.with_commas()} bytes ({saved * 100 / total}%)."
+}
+
+// A pack starts from the folder with no links, and ends with what it doesn't leave out.
+fn run_pack(seed: u64) -> (Run, Pack) {
+  world = if seed % 2 == 0 { model.random_world(seed) } else { model.random_sets(seed) }
+  survey = fixtures.flat_world(world).survey
+  pack = packing.make(survey)
+  var end = world.without_links()
+  for id in pack.left_out { end = after(end, :remove(survey.path(id))) }
+  (Run { ..run(world.without_links()), end, survey }, pack)
+}
+
+test "all that why says of a file in a pack is true" (seed: u64) {
+  (run, pack) = run_pack(seed)
+  for path in run.paths() {
+    lines = explain.file_in_pack(run.survey, pack, path)
+    if lines[0] != "{path} stays." {
+      run.expect_explanation(path, lines)
+      continue
+    }
+
+    run.expect_hold(path, lines[1])
+    set = run.tried.keys()
+      .filter(other => run.end.files.has(other) and model.set_of(other) == model.set_of(path))
+    expect set.has(path) and lines.size == if set.size == 1 { 2 } else { 3 }
+    if lines.get(2) is some(line) {
+      some([lookup, found]) = blanks(line, "If all of {model.set_of(path)} went, * would find *.")
+        else panic("unknown: {line}")
+      var without = copy run.end
+      for member in set { without = after(without, :remove(member)) }
+      run.expect_outcome(without, lookup, found)
+    }
+  }
+}
+
+test "a pack's report names just what's left out, and all that it says is true" (seed: u64) {
+  (run, pack) = run_pack(seed)
+  lines = report.of_pack(run.survey, pack, is_done: true)
+  left_out = run.paths().filter(path => not run.end.files.has(path)).sorted()
+  listed = section(lines, "Left out")
+  expect listed.size == left_out.size
+  for at, path in left_out {
+    if blanks(listed[at], "{path}: * stands in") is some([stand_in]) {
+      expect run.stands_in(stand_in, path)
+    } else {
+      expect listed[at] == "{path}: no lookup reaches it" and not run.is_reached(path)
+    }
+  }
+
+  in_themes = run.paths().filter(path => run.start.config.themes.has(path.cut('/').0))
+  expect section(lines, "Left alone") == in_themes.filter(path => not run.tried.has(path)).sorted()
+
+  total = run.tried.keys().sum(path => run.start.size(path))
+  saved = left_out.sum(path => run.start.size(path))
+  expect lines.last()
+    == "Packed {run.tried.size - left_out.size} of {run.tried.size.with_noun("icon")}, saving "
+      + "{saved.with_commas()} of {total.with_commas()} bytes ({saved * 100 / max(total, 1)}%)."
 }
