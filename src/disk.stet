@@ -172,7 +172,7 @@ spec fn is_checked(path: Text, spare: Text?) -> Bool {
 }
 
 // Editors don't take our lock, so someone may have saved a new drawing here since the scan.
-fn check_unchanged(folder: io.Folder, scan: Scan, path: Str) {
+pub fn check_unchanged(folder: io.Folder, scan: Scan, path: Str) {
   if folder.stat(path) != scan.stats.get(path) { fail folder.error(path, :changed) }
 }
 

@@ -1,6 +1,7 @@
 // The command line. It exits with 1 if the work couldn't be done, and with 2 for a mistake in the
 // arguments or the configuration.
 import cli
+import error
 import io
 import printf
 import system
@@ -11,6 +12,7 @@ import ./config { Config, Measure }
 import ./disk
 import ./explain
 import ./flat { Flat }
+import ./output
 import ./packing
 import ./plan
 import ./report
@@ -27,6 +29,7 @@ type Command =
   | apply(icons: cli.File)          // make those changes
   // explain the fate of files, named as in light/16/pen.png
   | why(icons: cli.File, files: Files, Subject)
+  | pack(icons: cli.File, out: cli.File)  // write a slimmed copy with no links to a new folder
   | lookup(icons: cli.File, name: Text, Wanted)  // show the files that one lookup tries
 
 type Files = List<Text> where it.size > 0
@@ -46,8 +49,15 @@ Options is cli.Cli { config as "--config FILE", command as "COMMAND" }
 Subject is cli.Cli
 Wanted is cli.Cli { without as "--without THEME" }
 
-// Nothing is written except by `disk.apply`, which only takes changes that passed the audit.
-claim never uses files except [files.read, disk.apply, io.Folder.open_to_edit, io.Folder.lock]
+// Nothing is written except by `disk.apply` and `output`, which only take what passed the audit.
+claim never uses files except [
+  files.read,
+  disk.apply,
+  output.prepare,
+  output.write,
+  io.Folder.open_to_edit,
+  io.Folder.lock,
+]
 
 // What it's given are the changes of a plan that was made for this scan, and has been previewed.
 claim before disk.apply(_, scan, approved, spares) {
@@ -137,6 +147,20 @@ fn apply(options: Options, icons: Path) {
   print(report.totals(before, plan, is_done: true))
 }
 
+fn write_pack(options: Options, icons: Path, out: Path) {
+  folder = io.Folder.open_to_read(icons)
+  _lock = folder.lock(shared: true)
+  output.prepare(out, icons)
+
+  // The scan comes first, so that any edit of the configuration after it's been read is noticed.
+  scan = disk.scan(folder)
+  var gallery = Gallery.new()
+  whole = disk.read_flat(folder, scan, read_config(folder, options.config), edit gallery)
+  pack = packing.make(whole.survey)
+  output.write(out, folder, scan, audit.approve_pack(scan.tree, whole, pack.left_out), gallery)
+  print_now(report.of_pack(whole.survey, pack, is_done: true))
+}
+
 fn say_why(options: Options, icons: Path, files: [Text]) {
   folder = io.Folder.open_to_read(icons)
   _lock = folder.lock(shared: true)
@@ -179,6 +203,9 @@ fn look_up(options: Options, icons: Path, name: Str, wanted: Wanted) {
 
 fn run(options: Options) {
   claim if options.command is not :apply(_) { disk.apply never called }
+  claim if options.command is not :pack(_, _) {
+    output.prepare never called and output.write never called
+  }
 
   match options.command {
     :plan(icons, subject) if subject.pack => preview_pack(options, icons.path())
@@ -186,6 +213,9 @@ fn run(options: Options) {
     :apply(icons) => apply(options, icons.path())
     :why(icons, files, subject) if subject.pack => say_why_in_pack(options, icons.path(), files)
     :why(icons, files, _) => say_why(options, icons.path(), files)
+    :pack(icons, out) => write_pack(options, icons.path(), out.path()) catch output.Misplaced(why) {
+      fail BadArgument { message: "{out.text()} {why.description}" }
+    }
     :lookup(icons, name, wanted) => look_up(options, icons.path(), name, wanted)
   }
 }
@@ -221,7 +251,8 @@ fn main() -> u8 {
         "{stopped.cause}",
         "stopped after {stopped.done.with_noun("change")}, with no lookup harmed. Run apply again to finish",
       ])
-      io.Error(error) => complain(1, ["{error}"])
+      io.Error(cause) => complain(1, ["{cause}"])
+      error.Error(cause) => complain(1, [cause.operator_message()])
     }
   }
 

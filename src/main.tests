@@ -227,6 +227,39 @@ fn in_icons(change: fn(io.Folder) fails io.Error) {
   })
 }
 
+// The simulated machine comes with a folder named data.
+fn names_here() -> List<Text> {
+  names = main_host().run_function(() => io.list_names(".") catch e { panic("{e}") })
+  names.filter(name => name != "data")
+}
+
+// Describes all that's below a folder.
+fn contents_of(top: Path) -> List<Text> {
+  main_host().run_function(() => {
+    io.walk(top, _ => true).map(entry => match entry.stat.kind {
+      :file => "{entry.name}: {io.read_text(entry.path).trim()}"
+      else => "{entry.name} is a {entry.stat.kind.name}"
+    }) catch e {
+      panic("{e}")
+    }
+  })
+}
+
+fn packed_pens() -> List<Text> {
+  [
+    "LICENSE: free",
+    "dark is a folder",
+    "dark/16 is a folder",
+    "dark/32 is a folder",
+    "iconslim.json: {pen_config.trim()}",
+    "light is a folder",
+    "light/16 is a folder",
+    "light/16/pen.png: a",
+    "light/32 is a folder",
+    "light/32/pen.png: b",
+  ]
+}
+
 test "plan --pack lists what's left out and what's left alone" with scenarios {
   config = `
     {
@@ -285,11 +318,13 @@ test "a file that can't be read is named, even if it isn't an icon" with scenari
   with_pens(() => {
     path = each("LICENSE", "dark/16/pen.png")
     in_icons(folder => file_details.set_metadata(folder, path, mode: 0))
-    expect run_command("plan icons --pack") == refused(1, "\"icons/{path}\": access is denied")
+    expect run_command(each("plan icons --pack", "pack icons out"))
+      == refused(1, "\"icons/{path}\": access is denied")
+    expect names_here() == ["icons"]
   })
 }
 
-test "why --pack explains a link as the copy that takes its place" with scenarios {
+test "a link is packed and explained as the copy that takes its place" with scenarios {
   with_pens(() => {
     draw("dark/32/pen.png", "c")
     expect run_command("apply icons") == printed([
@@ -299,6 +334,11 @@ test "why --pack explains a link as the copy that takes its place" with scenario
       "Checked 4 lookups, of which 0 found nothing. No answer changes.",
       "Removed 0 of 4 icons and linked 1, saving 78 of 400 bytes (19%).",
     ])
+    expect run_command("pack icons out") == printed([
+      "Checked 4 lookups, of which 0 found nothing. No answer changes.",
+      "Packed 4 of 4 icons, saving 0 of 400 bytes (0%).",
+    ])
+    expect contents_of("out").has("dark/16/pen.png: a")
     expect run_command("why icons dark/16/pen.png --pack") == printed([
       "dark/16/pen.png stays.",
       "  If it went, pen in dark at 16@1x would find dark/32/pen.png, which is another picture.",
@@ -320,5 +360,59 @@ test "why --pack explains files that go, stay or are left alone" with scenarios 
     ])
     expect run_command("why icons dark/16 --pack")
       == refused(2, "the icon folder has no file dark/16")
+  })
+}
+
+test "pack writes the copy that plan --pack showed, and changes nothing else" with scenarios {
+  with_pens(() => {
+    write_file("icons/.git/HEAD", "main")
+    in_icons(folder => file_details.make_symlink_below(folder, "dark/.iconslim-draft", "gone"))
+    before = contents_of("icons")
+    preview = run_command("plan icons --pack")
+    expect names_here() == ["icons"]
+    result = run_command("pack icons out")
+    expect result == printed([
+      "Left out:",
+      "  dark/16/pen.png: light/16/pen.png stands in",
+      "  dark/32/pen.png: light/32/pen.png stands in",
+      "",
+      "Checked 4 lookups, of which 0 found nothing. No answer changes.",
+      "Packed 2 of 4 icons, saving 200 of 400 bytes (50%).",
+    ])
+    expect preview == CommandResult { stdout: result.stdout.replace("Packed", "Would pack") }
+    expect contents_of("out") == packed_pens()
+    expect contents_of("icons") == before and names_here() == ["icons", "out"]
+    expect run_command("lookup out pen --theme dark --size 32")
+      == printed(["uses light/32/pen.png", "then light/16/pen.png"])
+    expect run_command("pack icons out") == refused(2, "out already exists")
+  })
+}
+
+test "pack refuses a name that's taken, or that's inside the icon folder" with scenarios {
+  with_pens(() => {
+    write_file("file", "mine")
+    main_host().run_function(() => {
+      {
+        io.make_folders("empty")
+        file_details.make_symlink("icons", "alias")
+        file_details.make_symlink("icons/new", "dangling")
+        file_details.make_symlink("loop", "loop")
+      } catch e {
+        panic("{e}")
+      }
+    })
+
+    before = contents_of(".")
+    for out in ["file", "file/", "empty", "dangling", "dangling/", "loop", ".", "icons", "alias"] {
+      expect run_command("pack icons {out}") == refused(2, "{out} already exists")
+    }
+
+    for out in ["icons/light/out", "icons/new/out", "alias/out", "empty/../icons/out"] {
+      expect run_command("pack {each("icons", "alias")} {out}")
+        == refused(2, "{out} would be inside the icon folder")
+    }
+
+    expect run_command("pack icons new/out") == refused(1, "new/out: no such file or folder")
+    expect contents_of(".") == before
   })
 }

@@ -32,6 +32,9 @@ pub fn Gallery.number(edit self, take contents: List<u8>) -> Picture {
   @numbers.get_or_insert(contents, next)
 }
 
+// Returns the number that these bytes were given, if they have been seen.
+pub fn Gallery.find(self, contents: [u8]) -> Picture? { @numbers.get(contents) }
+
 pub fn take_survey<E>(
   config: Config,
   take tree: Tree,
