@@ -53,8 +53,8 @@ Wanted is cli.Cli { without as "--without THEME" }
 claim never uses files except [
   files.read,
   disk.apply,
-  output.prepare,
-  output.write,
+  output.create,
+  output.fill,
   io.Folder.open_to_edit,
   io.Folder.lock,
 ]
@@ -150,15 +150,19 @@ fn apply(options: Options, icons: Path) {
 fn write_pack(options: Options, icons: Path, out: Path) {
   folder = io.Folder.open_to_read(icons)
   _lock = folder.lock(shared: true)
-  output.prepare(out, icons)
+  var lines = List<Text>()
+  output.create(out, icons, tree => {
+    // The scan comes first, so that any edit of the configuration after it's been read is noticed.
+    scan = disk.scan(folder)
+    var gallery = Gallery.new()
+    whole = disk.read_flat(folder, scan, read_config(folder, options.config), edit gallery)
+    pack = packing.make(whole.survey)
+    approved = audit.approve_pack(scan.tree, whole, pack.left_out)
+    lines = report.of_pack(whole.survey, pack, is_done: true)
+    output.fill(edit tree, folder, scan, approved, gallery)
+  })
 
-  // The scan comes first, so that any edit of the configuration after it's been read is noticed.
-  scan = disk.scan(folder)
-  var gallery = Gallery.new()
-  whole = disk.read_flat(folder, scan, read_config(folder, options.config), edit gallery)
-  pack = packing.make(whole.survey)
-  output.write(out, folder, scan, audit.approve_pack(scan.tree, whole, pack.left_out), gallery)
-  print_now(report.of_pack(whole.survey, pack, is_done: true))
+  print_now(lines)
 }
 
 fn say_why(options: Options, icons: Path, files: [Text]) {
@@ -204,7 +208,7 @@ fn look_up(options: Options, icons: Path, name: Str, wanted: Wanted) {
 fn run(options: Options) {
   claim if options.command is not :apply(_) { disk.apply never called }
   claim if options.command is not :pack(_, _) {
-    output.prepare never called and output.write never called
+    output.create never called and output.fill never called
   }
 
   match options.command {

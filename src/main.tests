@@ -1,7 +1,7 @@
 // These tests run the real main on a simulated machine.
 import file_details
 import server/scenarios {
-  CommandResult, check_concurrent, main_host, read_file, run_command, write_file,
+  CommandResult, check_concurrent, main_host, read_file, run_command, start_command, write_file,
 }
 import ./fixtures { config_json }
 
@@ -414,5 +414,60 @@ test "pack refuses a name that's taken, or that's inside the icon folder" with s
 
     expect run_command("pack icons new/out") == refused(1, "new/out: no such file or folder")
     expect contents_of(".") == before
+  })
+}
+
+test "whatever fails during pack, OUT is whole or missing, and the next run tidies up"
+    with scenarios {
+  set_time_limit(120s)
+  with_pens(() => {
+    before = contents_of("icons")
+    var result = CommandResult {}
+    simulate(() => result = run_command("pack icons out"))
+    is_made = names_here().has("out")
+    if result.exit_code == 0 { expect is_made }
+    if result.exit_code is 1 | 2 { expect is_made == result.stderr.contains("standard output") }
+    if is_made { expect contents_of("out") == packed_pens() }
+    expect run_command("pack icons out").exit_code == if is_made { 2 } else { 0 }
+    expect contents_of("out") == packed_pens()
+    expect contents_of("icons") == before and names_here() == ["icons", "out"]
+  })
+}
+
+test "a pack that has been reported survives a power cut" with scenarios {
+  with_pens(() => {
+    expect run_command("pack icons out").exit_code == 0
+    main_host().edit_disk(disk => disk.restart(each(0..10)))
+    expect contents_of("out") == packed_pens()
+  })
+}
+
+test "OUT stays if only the printing fails" with scenarios {
+  with_pens(() => {
+    process = start_command("pack icons out", has_piped_output: true)
+    process.close_output()
+    expect process.wait_for_exit(1m) == 1
+    expect contents_of("out") == packed_pens()
+  })
+}
+
+test "a folder of the user's isn't cleared, even if it's named like pack's own" with scenarios {
+  with_pens(() => {
+    write_file(".partial-tree-of-out/mine", "a drawing")
+    expect run_command("pack icons out").exit_code == 0
+    expect contents_of(".partial-tree-of-out") == ["mine: a drawing"]
+  })
+}
+
+test "two packs at once act as if one ran after the other" with scenarios {
+  set_time_limit(120s)
+  with_pens(() => check_concurrent("pack icons out", "pack icons out", busy: ["busy"]))
+}
+
+test "a pack and an apply at once act as if one ran after the other" with scenarios {
+  set_time_limit(120s)
+  with_pens(() => {
+    draw("dark/32/pen.png", "c")
+    check_concurrent("pack icons out", "apply icons")
   })
 }

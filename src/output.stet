@@ -27,17 +27,21 @@ const options = system.TreeOptions {
   durable: true,
 }
 
-data Abandoned {}
-
-// Finds out whether `out` can be made, before any time is spent on planning. It begins a save and
-// abandons it, since that also clears away what a killed run left, even if `out` exists by now.
-pub fn prepare(out: Path, icons: Path) {
+// Makes `out` with what `add_all` adds, which returns the paths of that. What a killed run left is
+// cleared away first, even if `out` exists by now, and `add_all` only runs if `out` can be made.
+pub fn create<E>(out: Path, icons: Path, add_all: fn(edit TreeWriter) -> List<Text> fails E) {
+  var added: List<Text>? = none
   {
     if is_inside(out, icons) { fail Misplaced.inside }
-    file_trees.save_tree_with(out, options, _ => fail Abandoned {}) catch Abandoned {} {}
+    save(out, tree => added = add_all(edit tree))
   } catch e {
-    if io.exists(out) { fail Misplaced.exists }
-    fail e
+    if not io.exists(out) { fail e }
+    is_ours =
+      added is some(paths) and e is not error.Error { code: "exists", .. } and has_just(out, paths)
+    if not is_ours { fail Misplaced.exists }
+
+    // Only the last sync failed. Taking `out` back on a failing disk could leave a part of it.
+    Log.line("iconslim: the pack is complete, but the disk failed to confirm its name")
   }
 }
 
@@ -46,31 +50,30 @@ fn is_inside(out: Path, icons: Path) -> Bool {
   io.is_within(out, icons) catch io.Error { reason: :not_folder | :invalid, .. } { false }
 }
 
-// `gallery` is the one that numbered the approved pictures.
-pub fn write(out: Path, icons: io.Folder, scan: Scan, approved: ApprovedPack, gallery: Gallery) {
-  var is_filled = false
-  file_trees.save_tree_with(out, options, tree => {
-    fill(edit tree, icons, scan, approved, gallery)
-    is_filled = true
-  }) catch error.Error(e) {
-    if not io.exists(out) { fail e }
-    if not (is_filled and e.code != "exists" and has_paths_of(out, approved)) {
-      fail Misplaced.exists
-    }
-
-    // Only the last sync failed. Taking `out` back on a failing disk could leave a part of it.
+// The extra syncs keep a power cut from bringing back the temporary folder. If one fails and that
+// does come back, the next run clears it away.
+fn save<E>(out: Path, add_all: fn(edit TreeWriter) fails E) {
+  file_trees.save_tree_with(out, options, tree => add_all(edit tree)) catch e {
     io.sync_parent(out) catch _ {}
-    Log.line("iconslim: the pack is complete, but a power cut may yet take it away: {e}")
+    fail e
   }
+
+  io.sync_parent(out) catch _ {}
 }
 
-fn fill(
+// Someone else may have made a folder of that name meanwhile.
+fn has_just(out: Path, paths: [Text]) -> Bool {
+  Set.of(io.walk(out, _ => true).map(entry => entry.name)) == Set.of(paths)
+}
+
+// Returns the paths that it added. `gallery` is the one that numbered the approved pictures.
+pub fn fill(
   edit tree: TreeWriter,
   icons: io.Folder,
   scan: Scan,
   approved: ApprovedPack,
   gallery: Gallery,
-) {
+) -> List<Text> {
   for path, source in approved.sources {
     if scan.tree.is_folder(source) {
       tree.add_folder(path, file_details.metadata_of(icons.subfolder(source)).mode)
@@ -93,9 +96,6 @@ fn fill(
   for path, node in scan.tree.nodes {
     if node is not :folder { disk.check_unchanged(icons, scan, path) }
   }
-}
 
-// Someone else may have made a folder of that name meanwhile.
-fn has_paths_of(out: Path, approved: ApprovedPack) -> Bool {
-  Set.of(io.walk(out, _ => true).map(entry => entry.name)) == Set.of(approved.sources.keys())
+  approved.sources.keys()
 }
