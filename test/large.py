@@ -1,12 +1,14 @@
 #!/usr/bin/env python3
 """Slims a large icon folder on the real disk, and repeats every lookup with the system's own links.
 
-The first run of apply is killed partway. Pass a number of names to try another size.
+The first runs of pack and apply are killed partway. Pass a number of names to try another size.
 """
+import glob
 import itertools
 import json
 import os
 import random
+import shutil
 import subprocess
 import sys
 import time
@@ -50,12 +52,13 @@ def make_icons():
         }, file)
 
 
-def read_files():
+def read_files(top="icons"):
     """Returns each icon's bytes, and the total size. A link that dangles or loops raises."""
     contents, total = {}, 0
     for theme, folder in itertools.product(LINEAGES, FOLDERS):
-        for entry in os.scandir(f"icons/{theme}/{folder}"):
+        for entry in os.scandir(f"{top}/{theme}/{folder}"):
             if entry.is_symlink():
+                assert top == "icons", entry.path
                 target = os.path.relpath(os.path.realpath(entry.path), "icons")
                 assert not target.startswith("contrast/"), entry.path
             with open(entry.path, "rb") as file:
@@ -81,9 +84,10 @@ def answers(contents):
     return found
 
 
-def run(command):
+def run(command, *more):
     start = time.monotonic()
-    output = subprocess.run([PROGRAM, command, "icons"], check=True, capture_output=True, text=True)
+    arguments = [PROGRAM, command, "icons", *more]
+    output = subprocess.run(arguments, check=True, capture_output=True, text=True)
     lines = output.stdout.splitlines()
     print(f"{command} took {time.monotonic() - start:.1f} s: {lines[-1]}")
     return lines
@@ -109,3 +113,23 @@ assert answers(slimmed) == expected
 assert f"saving {size_before - size_after:,} of {size_before:,} bytes" in preview[-1]
 assert size_after < size_before / 2
 assert run("plan")[-1] == "There's nothing to slim."
+
+# By now many icons are links, which the pack has to replace.
+with subprocess.Popen([PROGRAM, "pack", "icons", "out"], stdout=subprocess.DEVNULL) as first:
+    while first.poll() is None and not glob.glob(".partial-tree-of-out/.*/light"):
+        time.sleep(0.001)
+    first.kill()
+assert not os.path.exists("out") or answers(read_files("out")[0]) == expected
+shutil.rmtree("out", ignore_errors=True)
+
+report = run("pack", "out")
+assert run("plan", "--pack") == [*report[:-1], report[-1].replace("Packed", "Would pack")]
+packed, size_packed = read_files("out")
+assert answers(packed) == expected
+size_whole = sum(map(len, slimmed.values()))
+assert report[-1].startswith(
+    f"Packed {len(packed):,} of {len(slimmed):,} icons, "
+    f"saving {size_whole - size_packed:,} of {size_whole:,} bytes"
+)
+assert read_files() == (slimmed, size_after)
+assert not glob.glob(".partial*")

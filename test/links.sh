@@ -65,6 +65,28 @@ expect_exit 1 plan icons --config config.json
 expect_text err "light/32/pen.png is named like an icon, but isn't a regular file"
 rm icons/light/32/pen.png
 
+# What can't be packed is named, and nothing is left behind.
+mkfifo icons/pipe
+expect_exit 1 pack icons packed --config config.json
+expect_text err "pipe can't be copied"
+rm icons/pipe
+ln -s .. icons/light/16/up
+expect_exit 1 pack icons packed --config config.json
+expect_text err "the link light/16/up can't be copied, since its copy would never end"
+rm icons/light/16/up
+test ! -e packed
+test ! -e .partial-tree-of-packed
+
+# A pack has odd names, empty folders and large files just as they were, but no links.
+mkdir -p "icons/art/$(printf 'new\nline')" "icons/art/$(printf 'a/%.0s' $(seq 200))"
+head -c 3000000 /dev/urandom > icons/art/master.psd
+expect_exit 0 pack icons packed/ --config config.json
+expect_text out 'Packed 6 of 8 icons, saving 200 of 800 bytes (25%).'
+diff -r icons packed > out || true
+printf 'Only in %s\n' 'icons: .git' 'icons/dark/16: pen.png' 'icons/dark/16@2: brush.png' | diff - out
+test ! -L packed/dark/16@2
+rm -r icons/art
+
 # If the preview can't be written, nothing changes.
 code=0
 "$PROGRAM" apply icons --config config.json > /dev/full 2> err || code=$?

@@ -122,8 +122,33 @@ def check_out(preview):
             os.rmdir(folder)
 
 
-def run(command):
-    return subprocess.run([PROGRAM, command, "icons"], capture_output=True, text=True)
+def run(command, *more):
+    return subprocess.run([PROGRAM, command, "icons", *more], capture_output=True, text=True)
+
+
+def check_pack(seed):
+    """Compares a pack with the system's own copy of the folder, and with the folder's answers."""
+    before, expected = entries(), answers()
+    packing = run("pack", "out")
+    assert entries() == before, seed
+    copying = subprocess.run(["cp", "-rL", "icons", "copy"], capture_output=True)
+    assert packing.returncode == copying.returncode, (seed, packing.stderr, copying.stderr)
+    if copying.returncode != 0:
+        assert "would never end" in packing.stderr and not os.path.exists("out"), seed
+        shutil.rmtree("copy")
+        return
+
+    os.rename("icons", "original")
+    os.rename("copy", "icons")
+    for path in re.findall(r"^  (\S+): ", packing.stdout, re.MULTILINE):
+        os.remove(f"icons/{path}")
+    copied = entries()
+    shutil.rmtree("icons")
+
+    os.rename("out", "icons")
+    assert entries() == copied and answers() == expected, seed
+    shutil.rmtree("icons")
+    os.rename("original", "icons")
 
 
 def try_folder(seed):
@@ -135,10 +160,12 @@ def try_folder(seed):
         refusal = run("apply")
         assert refusal.returncode == 1 and entries() == before, seed
         assert set(re.findall(r"the link (\S+)", refusal.stderr)) == bad, (seed, refusal.stderr)
+        assert run("pack", "out").stderr == refusal.stderr and not os.path.exists("out"), seed
         bad_count += len(bad)
         for link in bad:
             os.remove(f"icons/{link}")
 
+    check_pack(seed)
     before, expected = entries(), answers()
     preview = run("plan")
     assert preview.returncode == 0 and entries() == before, (seed, preview.stderr)
