@@ -65,6 +65,14 @@ pub type ApprovedPack { pub readonly sources: Sources, pub readonly pictures: Ma
 
 // The pack is compared with the real folder, links and all, so a slip in replacing those shows too.
 pub fn approve_pack(original: Tree, whole: Flat, left_out: [IconId]) -> ApprovedPack {
+  // It has all that isn't left out, and nothing else.
+  claim if succeeds {
+    every path: Text {
+      is_left_out = left_out.any(id => whole.survey.path(id) == path)
+      result.sources.get(path) == if is_left_out { none } else { whole.sources.get(path) }
+    }
+  }
+
   config = whole.survey.config
   gone = Set.of(left_out.map(id => whole.survey.path(id)))
   var sources = copy whole.sources, pictures = Map<Text, Picture>()

@@ -139,3 +139,18 @@ test "a pack is refused if it changes an answer of the real folder" {
   whole.sources["dark/16/brush.png"] = "light/16/edit.png"
   expect approve_pack(tree, whole, []) fails answers.ChangedAnswer { .. }
 }
+
+test "a pack is refused if it would show an icon that takes too many links to reach" {
+  chain = List.filled_by(39, number => "light/l{number} -> l{number + 1}")
+  var lines: List<Str> = [
+    "light/16 -> l0",
+    "light/l39/brush.png -> art.png",
+    "light/l39/art.png = a",
+  ]
+  for link in chain { lines.push(link) }
+  expect approve_pack(
+    tree_with_themes(three_themes(), lines),
+    flat_of(three_themes(), lines),
+    [],
+  ) fails answers.ChangedAnswer { .. }
+}

@@ -35,7 +35,7 @@ type Command =
 type Files = List<Text> where it.size > 0
 
 data Subject {
-  pack: Bool,  // describe what pack would do, and not apply
+  pack: Bool,  // describe a pack, and not apply's changes
 }
 
 data Wanted {
@@ -70,6 +70,19 @@ claim before disk.apply(_, scan, approved, spares) {
           previewed == made and print_now(lines) returned _
         }
     }
+  }
+}
+
+// A pack is written as it was approved, and that's the pack that's reported.
+claim before output.fill(_, _, scan, approved, _) {
+  any audit.approve_pack(original, whole, left_out) returned audited {
+    identical(audited, approved)
+      and identical(original, scan.tree)
+      and any packing.make(planned_for) returned made {
+        identical(planned_for, whole.survey)
+          and left_out == made.left_out
+          and report.of_pack(pack: made) returned _
+      }
   }
 }
 
@@ -148,6 +161,8 @@ fn apply(options: Options, icons: Path) {
 }
 
 fn write_pack(options: Options, icons: Path, out: Path) {
+  claim before print_now(_) { output.create returned _ }
+
   folder = io.Folder.open_to_read(icons)
   _lock = folder.lock(shared: true)
   var lines = List<Text>()

@@ -30,6 +30,10 @@ const options = system.TreeOptions {
 // Makes `out` with what `add_all` adds, which returns the paths of that. What a killed run left is
 // cleared away first, even if `out` exists by now, and `add_all` only runs if `out` can be made.
 pub fn create<E>(out: Path, icons: Path, add_all: fn(edit TreeWriter) -> List<Text> fails E) {
+  // Nothing is saved but `out`, and only if that isn't inside the icon folder.
+  claim never uses files except [files.read, save, add_all]
+  claim before save(to, _) { to == out and is_inside(out, icons) returned false }
+
   var added: List<Text>? = none
   {
     if is_inside(out, icons) { fail Misplaced.inside }
@@ -53,6 +57,11 @@ fn is_inside(out: Path, icons: Path) -> Bool {
 // The extra syncs keep a power cut from bringing back the temporary folder. If one fails and that
 // does come back, the next run clears it away.
 fn save<E>(out: Path, add_all: fn(edit TreeWriter) fails E) {
+  claim never uses files except [file_trees.save_tree_with, io.sync_parent, add_all]
+  claim before file_trees.save_tree_with(to, how, _) {
+    to == out and how.durable and not how.replace_target and not how.allow_empty_target
+  }
+
   file_trees.save_tree_with(out, options, tree => add_all(edit tree)) catch e {
     io.sync_parent(out) catch _ {}
     fail e
@@ -74,6 +83,14 @@ pub fn fill(
   approved: ApprovedPack,
   gallery: Gallery,
 ) -> List<Text> {
+  // It only adds folders and regular files, and only succeeds if it has added as many as it should.
+  claim never uses files except [files.read, TreeWriter.add_folder, TreeWriter.add_file]
+  claim before TreeWriter.add_folder(_, name, _) { approved.sources.has(name) }
+  claim before TreeWriter.add_file(_, name, _, _) { approved.sources.has(name) }
+  claim if succeeds {
+    TreeWriter.add_folder.calls.size + TreeWriter.add_file.calls.size == approved.sources.size
+  }
+
   for path, source in approved.sources {
     if scan.tree.is_folder(source) {
       tree.add_folder(path, file_details.metadata_of(icons.subfolder(source)).mode)

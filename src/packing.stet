@@ -2,7 +2,6 @@
 import ./catalog { IconId }
 import ./plan
 import ./pruning { Need, Pruning }
-import ./removing
 import ./search
 import ./survey { Survey }
 import ./tree
@@ -19,10 +18,31 @@ pub data HeldSet { name: Text, theme: Text, members: List<IconId>, need: Need }
 // `fates` has an entry for each icon, and `sets` for each set with several that are packed.
 pub data Pack { fates: List<Fate>, left_out: List<IconId>, sets: List<HeldSet> }
 
+spec fn Fate.is_true(self, survey: Survey, left_out: [IconId], id: IconId) -> Bool {
+  searches = survey.catalog.searches
+  match self {
+    :left_out(stand_in) =>
+      left_out.has(id) and pruning.is_stand_in(searches, survey.pictures, left_out, id, stand_in)
+    :packed(need) => not left_out.has(id) and need.is_true(searches, survey.pictures, left_out, id)
+  }
+}
+
 pub fn make(survey: Survey) -> Pack {
+  claim pruning.ends_with_same_answers(survey.catalog.searches, survey.pictures, result.left_out)
+
+  // Each icon has a fate, whose reason is true. So none that's packed could go alone.
+  claim result.fates.size == survey.catalog.icons.size
+  claim every id: IconId {
+    if result.fates.get(id) is some(fate) { fate.is_true(survey, result.left_out, id) }
+  }
+
+  claim every set in result.sets {
+    set.need.holds_all(survey.catalog.searches, survey.pictures, result.left_out, set.members)
+  }
+
   sets = find_sets(survey)
   pruned = remove_all(survey, take_turns(plan.ranked(survey), sets))
-  stand_ins = removing.find_stand_ins(survey, pruned)
+  stand_ins = pruned.stand_ins()
   fates: List<Fate> = survey.ids().map(id => {
     if pruned.is_removed[id] { return :left_out(stand_ins[id]) }
     :packed(pruned.need(id) else panic("an icon that nothing holds has been removed"))
@@ -62,6 +82,8 @@ fn take_turns(ranking: [IconId], sets: [IconSet]) -> List<List<IconId>> {
 
 // Removes groups until no more can go. The next is always the first that can.
 fn remove_all(survey: Survey, take turns: List<List<IconId>>) -> Pruning {
+  claim result.searches == survey.catalog.searches and result.pictures == survey.pictures
+
   var pruned = Pruning.new(survey.catalog.searches, survey.pictures), groups = turns
   var untried = Heap.of(List.filled_by(groups.size, turn => turn), (a, b) => a < b)
   var waiting_for = List.filled(survey.pictures.size, List<Int>())
@@ -83,10 +105,12 @@ fn remove_all(survey: Survey, take turns: List<List<IconId>>) -> Pruning {
 
 // Names the first lookup that holds the set. It's none unless several of its icons remain.
 fn hold(pruned: Pruning, set: IconSet) -> HeldSet? {
+  claim if result is some(held) {
+    held.need.holds_all(pruned.searches, pruned.pictures, pruned.removals, held.members)
+  }
+
   members = set.members.filter(id => not pruned.is_removed[id])
   if members.size < 2 { return none }
-  going = Set.of(members)
-  needs = members.filter_map(id => pruned.need_among(id, going))
-  need = needs.min_by(need => need.search) else panic("a set that nothing holds has been removed")
+  need = pruned.need_of_all(members) else panic("a set that nothing holds has been removed")
   HeldSet { name: set.name, theme: set.theme, members, need }
 }

@@ -92,6 +92,27 @@ pub spec fn Need.holds_all(
     and picture(pictures, @fallback) != picture(pictures, first_left(search, removals))
 }
 
+// The stand-in stays, has the same picture, and answers a search that the icon used to. If there's
+// none, no search ever reached the icon.
+pub spec fn is_stand_in(
+  searches: [List<IconId>],
+  pictures: [Picture],
+  removals: [IconId],
+  icon: Int,
+  stand_in: IconId?,
+) -> Bool {
+  match stand_in {
+    some(other) => not removals.has(other)
+      and pictures.get(other) == pictures.get(icon)
+      and any search in searches {
+        starts_at(search, icon) and first_left(search, removals) == other
+      }
+    none => every search in searches { not starts_at(search, icon) }
+  }
+}
+
+spec fn starts_at(search: [IconId], icon: Int) -> Bool { search.first() is some(id) and id == icon }
+
 // What a search finds once these icons are gone.
 spec fn first_left(search: [IconId], gone: [IconId]) -> IconId? {
   search.first_where(id => not gone.has(id))
@@ -136,6 +157,24 @@ fn Pruning.find(self, search: Size, also_gone: IconId) -> IconId? {
 
 // Returns the icon that a search finds now.
 pub fn Pruning.answer(self, search: Size) -> IconId? { @answers[search] }
+
+// Returns, for each icon, what now answers the first search that it used to.
+pub fn Pruning.stand_ins(self) -> List<IconId?> {
+  claim result.size == @pictures.size
+  claim every id, stand_in in result { is_stand_in(@searches, @pictures, @removals, id, stand_in) }
+
+  var found: List<IconId?> = List.filled(@pictures.size, none)
+  for index, search in reverse @searches {
+    invariant found.size == @pictures.size
+    invariant every id, stand_in in found {
+      is_stand_in(@searches[index..], @pictures, @removals, id, stand_in)
+    }
+
+    if search.first() is some(id) { found[id] = @answer(index) }
+  }
+
+  found
+}
 
 // Returns the first search that would change if this icon went too.
 pub fn Pruning.need(self, icon: IconId) -> Need? {
@@ -227,7 +266,7 @@ fn Pruning.find_outside(self, search: Size, going: Set<IconId>) -> IconId? {
 }
 
 // Returns the first search that uses this icon, and would change if all of `going` went.
-pub fn Pruning.need_among(self, icon: IconId, going: Set<IconId>) -> Need? {
+fn Pruning.need_among(self, icon: IconId, going: Set<IconId>) -> Need? {
   claim if result is some(need) {
     need.holds_all(@searches, @pictures, @removals, going.keys())
   }
@@ -248,6 +287,20 @@ pub fn Pruning.need_among(self, icon: IconId, going: Set<IconId>) -> Need? {
   }
 
   none
+}
+
+// Returns the first search that would change if all of these icons went too.
+pub fn Pruning.need_of_all(self, icons: [IconId]) -> Need? {
+  claim if result is some(need) { need.holds_all(@searches, @pictures, @removals, icons) }
+
+  going = Set.of(icons)
+  prove every search in @searches {
+    first_left(search, @removals + icons) == first_left(search, @removals + going.keys())
+  } by {
+    same_icons_gone(search, @removals + icons, @removals + going.keys())
+  }
+
+  icons.filter_map(icon => @need_among(icon, going)).min_by(need => need.search)
 }
 
 // Removes all of the icons, or none of them if one is needed. They may be able to go together

@@ -65,11 +65,7 @@ pub fn remove_all(survey: Survey, ranked: [IconId]) -> Pruning {
 
 // Returns, for each icon, what now answers a lookup that it used to, directly or through a link.
 pub fn find_stand_ins(survey: Survey, pruned: Pruning) -> List<IconId?> {
-  var direct: List<IconId?> = List.filled(survey.pictures.size, none)
-  for index, search in reverse pruned.searches {
-    if search.first() is some(id) { direct[id] = pruned.answer(index) }
-  }
-
+  direct = pruned.stand_ins()
   List.filled_by(direct.size, id => {
     direct[id] else survey.dependents[id].filter_map(link => direct[try link.id]).first()
   })
