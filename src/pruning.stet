@@ -165,7 +165,6 @@ pub fn Pruning.stand_ins(self) -> List<IconId?> {
 
   var found: List<IconId?> = List.filled(@pictures.size, none)
   for index, search in reverse @searches {
-    invariant found.size == @pictures.size
     invariant every id, stand_in in found {
       is_stand_in(@searches[index..], @pictures, @removals, id, stand_in)
     }
@@ -216,9 +215,11 @@ fn Pruning.remove(edit self, icons: [IconId]) {
   claim @searches == old @searches and @pictures == old @pictures
   claim @removals == old @removals + icons
 
-  for at, icon in icons {
-    invariant @removals == old @removals + icons[..at]
+  for icon in icons {
     invariant @is_removed.size == @pictures.size and are_marked(@is_removed, @removals)
+
+    // The answers are current after each icon, though they may differ from the first until the
+    // last.
     invariant are_current(@answers, @searches, @removals)
 
     spec before = @removals
