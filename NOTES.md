@@ -75,11 +75,14 @@
   times are those of a new file, and so are OUT's own.
 - `pack` exits with 2 if OUT exists in any form, or else if it would be inside the icon folder. The
   folder above OUT has to exist.
-- It refuses whatever `plan` refuses in the folder, and names what it can't copy: an unreadable
-  file, a pipe, a folder link whose copy would never end, or a name like its own temporary folder's.
-  `plan --pack` and `why --pack` refuse such a folder too, but `why` only reads the icons.
-- `pack` stops if a file is edited while it runs, unless that file has been dealt with already.
+- It refuses whatever `plan` refuses in the folder, and names the first thing that it can't copy: an
+  unreadable file, a pipe, or a folder link whose copy would never end. So do `plan --pack` and
+  `why --pack`, though `why` doesn't open the files that aren't icons.
+- A name like its own temporary folder's can't be copied either, which only `pack` notices.
+- A pack is refused if it would show an icon that took more than 40 links to reach.
+- `pack` stops if any file that it scanned is edited or removed before the copying ends. For all but
+  the packed icons, an edit that keeps the size and time isn't noticed. New files are ignored.
 - A failure leaves no OUT, unless only the printing failed. So if OUT is complete and the disk then
   fails to confirm its name, `pack` warns and succeeds.
 - A kill may leave .partial-tree-of-OUT beside OUT. The next `pack` to that OUT clears it away, even
-  if it's then refused. While one `pack` runs, another to the same OUT fails.
+  if OUT exists by then. While one `pack` runs, another to the same OUT fails as busy.

@@ -1,7 +1,7 @@
 # iconslim
 
 Removes or links redundant icon files across themes, sizes and screen scales, and checks that every
-supported lookup still gives the same picture.
+supported lookup still gives the same picture. It can also pack a slimmed copy with no links.
 
 ## Running it
 Build it with `stet build`, which writes tmp/main. Then try it on a copy of the demo:
@@ -11,6 +11,7 @@ Build it with `stet build`, which writes tmp/main. Then try it on a copy of the 
     tmp/main why tmp/icons dark/16x16/brush.svg    # explain what happens to a file
     tmp/main lookup tmp/icons edit-text --theme dark --size 32    # show what one lookup tries
     tmp/main apply tmp/icons                       # make the changes
+    tmp/main pack tmp/icons tmp/release            # write a slimmed copy with no links
 
 There, `why` prints:
 
@@ -23,6 +24,22 @@ you run it. If it's interrupted, run it again.
 
 It exits with 0 on success, 1 if the work couldn't be done, and 2 for a mistake in the arguments or
 the configuration.
+
+## Packing
+`pack ICONS OUT` leaves ICONS as it is, and writes a copy to the new folder OUT, for an installer or
+a zip file. It's as if every link were replaced by a copy of what it leads to, and the result slimmed
+by removals alone. All the icons of one name in one theme are a *set*, which may go whole even where
+none of it could go alone. Everything else is copied, apart from .git folders and `apply`'s
+temporary links.
+
+`plan ICONS --pack` previews it, and `why ICONS FILES... --pack` explains a file's fate in it:
+
+    dark/16x16/brush.svg stays.
+      If it went, brush in dark at 16@1x would find dark/32x32/brush.svg, which is another picture.
+      If all of brush in dark went, brush in dark at 16@2x would find light/32x32/brush.svg, which is another picture.
+
+OUT can't exist yet, or be inside ICONS. It appears whole or not at all. If `pack` is killed, it may
+leave a folder named .partial-tree-of-OUT beside it, which running it again clears away.
 
 ## The configuration
 It's iconslim.json in the icon folder, or the file named by `--config`. See
@@ -63,6 +80,13 @@ Making the survey is only tested, apart from telling pictures apart by their who
   others may link to", only that it may be a target is proved, and of "a link would be no smaller",
   only that the twin is one.
 
+**Proved of every pack.** These start from a survey too, of the copy with no links. Replacing the
+links and sorting icons into sets are only tested.
+- Once all that's left out has gone, every lookup shows the picture that it did, or still nothing.
+- A stand-in is packed, has the same bytes, and answers a lookup that the icon used to. An icon that
+  has none was reached by no lookup.
+- The lookup that's named for a packed icon, or for a set, would show something else without it.
+
 **Proved of the commands:**
 - `apply` makes the removals and links of the plan that it has just previewed, once each and in
   order. It asks for each to be durable, makes none after a failure, and only succeeds if it made
@@ -71,12 +95,19 @@ Making the survey is only tested, apart from telling pictures apart by their who
 - `apply` changes nothing until the preview has been written. Before each change, it checks that
   neither the icon nor the copy that the change relies on has been edited. Choosing that copy is only
   tested, and an edit is only noticed by the file's size, time and identity.
-- `plan`, `why` and `lookup` write no files.
+- `pack` only writes by saving one new, durable tree at OUT, after asking the system whether that's
+  inside ICONS. It adds only folders and regular files, under the paths that passed the audit, and
+  prints its report only afterwards. That each gets the right bytes is only tested, and so is what
+  the standard library's save then does to the disk.
+- `plan`, `why` and `lookup` write no files, with or without `--pack`.
 
 **Checked on every run.** `plan` and `apply` rehearse the whole plan in memory, and refuse it if an
 answer changes, if a link dangles, loops or points into an optional theme, or if a new link doesn't
 lead straight to a copy. Afterwards, `apply` reads the folder again, and checks the answers and
-looks for bad links once more.
+looks for bad links once more. `pack` and `plan --pack` compare the answers of the copy, in memory,
+with those of the real folder and its links. They also check that no icon in it could go alone, and
+no set whole. `pack` compares each icon's bytes with the planned ones as it copies it, and at the
+end checks every file's size, time and identity.
 
 That audit doesn't use the planner's lookups. It's proved to cover every listed name, theme, size
 and scale, with every set of optional themes missing, so a slip in the planner's lists can't get a
@@ -95,8 +126,12 @@ plan, and not each step.
 - That a kill, a power cut or a failing disk during `apply` changes no picture, that another run
   finishes the job, and that two runs at once take turns.
 - That edits made between planning and the changes don't lead `apply` to destroy a picture in use.
+- That a pack has all the other files. It's compared with the system's `cp -rL` on those 300 folders.
+- That a kill, a power cut or a failing disk during `pack` leaves OUT whole or missing, that the next
+  run tidies up and clears nothing of the user's, and that other runs at the same time do no harm.
 
 A plan leaves no icon that could be removed alone, but it isn't always the smallest possible. For
 130,000 icons, planning took 3 seconds and 250 MB, and applying 75,000 changes took 25 seconds. That
 was with 12 folders in a theme. The time grows with the lookups times the folders, and with 192
-folders and 790,000 lookups, planning took 22 seconds.
+folders and 790,000 lookups, planning took 22 seconds. `plan --pack` takes about as long as `plan`,
+and packing 130,000 icons took 12 seconds and 350 MB.
