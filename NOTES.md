@@ -1,10 +1,11 @@
 # Notes
 
 ## Open questions
-1. **Should a pack include a configuration that's kept outside the icon folder?** It doesn't, since
-   it's a copy of that folder. So such a pack needs the same `--config` as the folder did.
-2. **What should a pack do with a link to a .git folder?** Copying what it leads to would ship the
-   history, and an empty folder would be no copy. So the link is named as one that can't be copied.
+1. **If a pattern reaches an icon only through a link to a folder, is it kept under its real name in
+   a pack too?** It isn't, since a pack has a separate copy at each path. With dark/512 linked to
+   light/512, `dark/512` keeps the real files from `apply`, but a pack may leave out light's copies.
+2. **May twins link to a kept file that no lookup tries?** They don't, since it isn't an icon, and no
+   new link points to an unlisted file.
 
 ## Rules that must always hold
 1. Every listed combination of name, theme, size and scale gives the same bytes after the whole
@@ -24,6 +25,8 @@
    optional themes are installed.
 9. Packing changes nothing but OUT and its own temporary folder. Nothing of the user's is cleared.
 10. The stand-ins, savings and reasons that are given for a pack are true.
+11. Every kept path opens with the same bytes after `apply`, and in every pack.
+12. An icon that isn't kept still goes whenever it safely could go alone.
 
 ## Other rules
 - No new link points to a file in an optional theme, even from beside it. A link that's there
@@ -39,7 +42,7 @@
   the lower scale. Folders of the same size and scale are tried in their listed order.
 - Scalable folders are tried just after those of the exact size, wherever they're listed.
 - Names are compared exactly, so Brush.png isn't found as brush.
-- Where either of two copies could stay, the one that's kept is in a theme that isn't optional, then
+- Where either of two copies could stay, the one that does is in a theme that isn't optional, then
   nearer the base theme, then shorter in name, then at a lower scale.
 - New links are relative, and lead straight to a file. One is only made if it's smaller than the
   file that it replaces.
@@ -64,20 +67,34 @@
 - An interrupted `apply` may leave a link named .iconslim-draft, which the next one removes. A
   regular file of that name is never removed, and stops `apply` from making links beside it.
 
+### Kept files
+- A pattern is compared with whole names, from the top of the icon folder, and `*` matches a leading
+  dot too. So one that's empty, or has a part that's empty, . or .., keeps no file: write `light/512`
+  and not `light/512/`.
+- Any file or link to one will do for a pattern, even if it isn't an icon or an earlier pattern keeps
+  it too. Empty folders won't, and nor will anything in a folder named .git, real or linked.
+- Every pattern that keeps no file is named. Bad links are reported first, with exit code 1.
+- A kept link stays a link. The file that it leads to isn't kept by that, so it may be a surprising
+  survivor, or be left out of a pack.
+- Twins link to a kept icon even before one that links already lead to, but never to one that's in
+  an optional theme or is a link itself.
+
 ### Packs
 - A pack is planned, counted and named as if every link had been replaced by a copy of what it leads
   to. So a file that lookups only tried through a link is left alone, and listed as untried.
-- A set is all the remaining icons of one name in one theme. In a pack, no icon could go alone and
-  no set could go whole. Where either of two could stay, the choice is as for a plan.
+- A set is all the remaining icons of one name in one theme. In a pack, no icon could go alone
+  unless it's kept, and no set could go whole unless it has a kept icon. Where either of two could
+  stay, the choice is as for a plan.
 - All other files and folders are copied, even emptied folders, but not .git folders or
   .iconslim-draft links. The same input gives the same copy.
+- A configuration that's outside the icon folder isn't packed, so the pack needs the same `--config`.
 - A copy stays private or executable if its original is. Its other permissions, its owner and its
   times are those of a new file, and so are OUT's own.
 - `pack` exits with 2 if OUT exists in any form, or else if it would be inside the icon folder. The
   folder above OUT has to exist.
 - It refuses whatever `plan` refuses in the folder, and names the first thing that it can't copy: an
-  unreadable file, a pipe, or a folder link whose copy would never end. So do `plan --pack` and
-  `why --pack`, though `why` doesn't open the files that aren't icons.
+  unreadable file, a pipe, a link to a .git folder, or a folder link whose copy would never end. So
+  do `plan --pack` and `why --pack`, though `why` doesn't open the files that aren't icons.
 - A name like its own temporary folder's can't be copied either, which only `pack` notices.
 - A pack is refused if it would show an icon that took more than 40 links to reach.
 - `pack` stops if any file that it scanned is edited or removed before the copying ends. For all but
