@@ -20,9 +20,9 @@ pub fn describe(lookup: Lookup) -> Text {
 // to, and those that no lookup needs.
 pub fn surprises(survey: Survey, plan: Plan) -> List<Text> {
   var ids = survey.ids().filter(id => match plan.fates[id] {
-    :kept(:linked_from(_), _) => true
-    :kept(_, :all_optional(_) | :has_dependent(_, _) | :too_small(_)) => true
-    :kept(_, :already_a_link | :only_copy | :chosen_target) => false
+    :stays(:linked_from(_), _) => true
+    :stays(_, :all_optional(_) | :has_dependent(_, _) | :too_small(_)) => true
+    :stays(_, :already_a_link | :only_copy | :chosen_target) => false
     :removed(_) | :linked(_, _) => false
   })
 
@@ -76,7 +76,7 @@ fn icon(survey: Survey, plan: Plan, id: IconId) -> List<Text> {
       "{path} becomes a link to {survey.path(target)}.",
       "  {why_held(survey, hold)}",
     ]
-    :kept(hold, obstacle) => [
+    :stays(hold, obstacle) => [
       "{path} stays.",
       "  {why_held(survey, hold)}",
       "  {why_not_linked(survey, obstacle)}",

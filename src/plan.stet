@@ -7,7 +7,7 @@ import ./survey { Survey }
 import ./tree
 
 // A stand-in answers a lookup that the removed icon used to. There's none if no lookup reached it.
-pub type Fate = removed(stand_in: IconId?) | linked(Hold, target: IconId) | kept(Hold, Obstacle)
+pub type Fate = removed(stand_in: IconId?) | linked(Hold, target: IconId) | stays(Hold, Obstacle)
 
 // The order matters: every lookup is right after each step, so the work can stop anywhere, but a
 // removal may only be safe because of an earlier one.
@@ -55,7 +55,7 @@ pub fn Plan.spares(self, survey: Survey) -> Map<Text, Text> {
     spare = try match @fates[id] {
       :removed(stand_in) => stand_in else by_picture.get(survey.pictures[id])
       :linked(_, target) => some(target)
-      :kept(_, _) => panic("a step changes its icon")
+      :stays(_, _) => panic("a step changes its icon")
     }
 
     some((copy survey.path(id), survey.catalog.icons[spare].file))
@@ -67,7 +67,7 @@ spec fn Fate.is_true(self, survey: Survey, removals: [IconId], id: IconId) -> Bo
     :removed(_) => removals.has(id)
     :linked(hold, target) =>
       hold.is_true(survey, removals, id) and linking.may_link(survey, removals, id, target)
-    :kept(hold, obstacle) => not removals.has(id)
+    :stays(hold, obstacle) => not removals.has(id)
       and hold.is_true(survey, removals, id)
       and obstacle.is_true(survey, removals, id)
   }
@@ -89,7 +89,7 @@ pub fn make(survey: Survey) -> Plan {
 
   // A target stays as it is. It has the same picture as its links, so they change no lookup.
   claim every fate in result.fates {
-    if fate is :linked(_, target) { result.fates.get(target) is some(:kept(_, :chosen_target)) }
+    if fate is :linked(_, target) { result.fates.get(target) is some(:stays(_, :chosen_target)) }
   }
 
   ranking = ranked(survey)
@@ -100,7 +100,7 @@ pub fn make(survey: Survey) -> Plan {
     if pruned.is_removed[id] { return :removed(stand_ins[id]) }
     match groups.verdict(survey, pruned, id) {
       :link_to(target) => :linked(removing.hold(survey, pruned, id), target)
-      :keep(obstacle) => :kept(removing.hold(survey, pruned, id), obstacle)
+      :keep(obstacle) => :stays(removing.hold(survey, pruned, id), obstacle)
     }
   })
 

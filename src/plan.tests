@@ -9,7 +9,7 @@ fn steps(lines: [Str], config: Config = three_themes()) -> List<Text> {
   plan.steps().map(id => match plan.fates[id] {
     :removed(_) => "remove {survey.path(id)}"
     :linked(_, target) => "link {survey.path(id)} to {survey.path(target)}"
-    :kept(_, _) => panic("a step changes its icon")
+    :stays(_, _) => panic("a step changes its icon")
   })
 }
 
@@ -138,7 +138,7 @@ test "the model agrees that each icon that stays is held as the plan says" (seed
   plan = make(survey)
   for change in plan.changes(survey) { world = after(world, change) }
   for id in survey.ids() {
-    (:kept(hold, _) | :linked(hold, _)) = plan.fates[id] else continue
+    (:stays(hold, _) | :linked(hold, _)) = plan.fates[id] else continue
     without = after(world, :remove(survey.path(id)))
     match hold {
       :linked_from(link) => expect world.links.has(link) and without.open(link, []) is none
