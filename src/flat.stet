@@ -35,16 +35,14 @@ pub fn copied(tree: Tree, sources: Sources) -> Tree {
 data Visit { path: Text, source: Text, links: List<Text> }
 
 fn find_sources(tree: Tree) -> Sources {
-  var contents = Map<Text, List<Str>>()
-  for path, _ in tree.nodes { contents.get_or_insert(trees.parent(path), []).push(path) }
-
+  listing = tree.listing()
   var sources = Map<Text, Text>()
   var waiting: List<Visit> = [Visit { path: "", source: "", links: [] }]
   while waiting.pop() is some(visit) {
-    entries = contents.get(visit.source) else continue
+    entries = listing.get(visit.source) else continue
     for entry in entries {
       path = trees.join(visit.path, trees.last_part(entry))
-      source = source_of(tree, entry)
+      source = tree.source_of(entry)
       if tree.is_folder(source) {
         if trees.is_git(path) { continue }
         links = if source == entry { visit.links } else { visit.links + [copy entry] }
@@ -59,11 +57,6 @@ fn find_sources(tree: Tree) -> Sources {
   }
 
   sources
-}
-
-fn source_of(tree: Tree, entry: Str) -> Text {
-  if tree.nodes[entry] is not :link(_) { return entry }
-  tree.destination(entry) else panic("every link has been checked")
 }
 
 fn check_folder(entry: Str, source: Str, links: [Text]) {

@@ -11,6 +11,9 @@ pub type Node = folder | file(size: Size) | link(target: Text) | special
 // The paths in `nodes` are real ones, with no link on the way to their last part.
 pub data Tree { nodes: Map<Text, Node> }
 
+// By the path of each folder that isn't empty, the paths of what's directly in it.
+pub type Listing = Map<Text, List<Str>>
+
 pub table LinkFault | description: Str {
   dangles           | "dangles"
   loops             | "loops"
@@ -56,6 +59,18 @@ pub fn Tree.follow(self, path: Str) -> Trail {
 pub fn Tree.destination(self, path: Str) -> Text? {
   trail = @follow(path) catch _ { return none }
   take trail.end
+}
+
+// Returns a real path as it is, or what it leads to if it's a link.
+pub fn Tree.source_of(self, entry: Str) -> Text {
+  if @nodes.get(entry) is not some(:link(_)) { return entry }
+  @destination(entry) else panic("every link has been checked")
+}
+
+pub fn Tree.listing(self) -> Listing {
+  var listing = Map<Text, List<Str>>()
+  for path, _ in @nodes { listing.get_or_insert(parent(path), []).push(path) }
+  listing
 }
 
 fn parts_reversed(path: Str) -> List<Text> { path.split('/').map(part => "{part}").reversed() }
