@@ -30,7 +30,8 @@ pub data Config {
   extensions: List<Name>,
   order: List<Fallback>,  // The first is exhausted before the second takes a step.
   nearby: Nearby = :closest,
-  max_distance: Size?,  // in screen pixels
+  max_distance: Size?,    // in screen pixels
+  keep: List<Text> = [],  // patterns for the files that have to stay as they are
 }
 
 pub Config is Json

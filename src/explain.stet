@@ -23,7 +23,7 @@ pub fn surprises(survey: Survey, plan: Plan) -> List<Text> {
     :stays(:linked_from(_), _) => true
     :stays(_, :all_optional(_) | :has_dependent(_, _) | :too_small(_)) => true
     :stays(_, :already_a_link | :only_copy | :chosen_target) => false
-    :removed(_) | :linked(_, _) => false
+    :removed(_) | :linked(_, _) | :kept(_) => false
   })
 
   ids.sort_by(id => survey.path(id))
@@ -81,6 +81,7 @@ fn icon(survey: Survey, plan: Plan, id: IconId) -> List<Text> {
       "  {why_held(survey, hold)}",
       "  {why_not_linked(survey, obstacle)}",
     ]
+    :kept(pattern) => kept(path, pattern)
   }
 }
 
@@ -96,6 +97,8 @@ fn icon_in_pack(survey: Survey, pack: Pack, id: IconId) -> List<Text> {
     }
   }
 }
+
+fn kept(path: Str, pattern: Str) -> List<Text> { ["{path} stays.", "  It's kept by {pattern}."] }
 
 fn gone(survey: Survey, path: Str, stand_in: IconId?) -> List<Text> {
   reason = stand_in.map(id => "{survey.path(id)} stands in, with the same bytes.")

@@ -12,6 +12,7 @@ import ./config { Config, Measure }
 import ./disk
 import ./explain
 import ./flat { Flat }
+import ./keeping
 import ./output
 import ./packing
 import ./plan
@@ -152,7 +153,11 @@ fn apply(options: Options, icons: Path) {
   disk.apply(folder, scan, approved, plan.spares(before))
 
   // This catches a disk that doesn't behave as the rehearsal did, or an edit made meanwhile.
-  audit.compare(before, disk.read_survey(folder, disk.scan(folder), config, edit gallery)) catch e {
+  // The patterns aren't matched again, since a mistyped one promises that nothing has changed.
+  {
+    after = disk.read_survey(folder, disk.scan(folder), Config { ..config, keep: [] }, edit gallery)
+    audit.compare(before, after)
+  } catch e {
     Log.line("iconslim: the changes were made, but they couldn't be confirmed")
     fail e
   }
@@ -263,6 +268,12 @@ fn main() -> u8 {
       BadArgument(bad) => complain(2, [bad.message])
       explain.NoSuchFile(missing) => complain(2, ["the icon folder has no file {missing.path}"])
       config.Invalid(invalid) => complain(2, ["in the configuration, {invalid.message}"])
+      keeping.Unmatched(unmatched) => complain(
+        2,
+        unmatched.patterns.map(
+          pattern => "in the configuration, the pattern \"{pattern}\" keeps no file"
+        ),
+      )
       catalog.Unusable(unusable) => complain(1, unusable.problems)
       answers.ChangedAnswer(changed) =>
         complain(1, ["the check failed: {explain.describe(changed.lookup)} gives another picture"])

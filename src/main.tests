@@ -471,3 +471,93 @@ test "a pack and an apply at once act as if one ran after the other" with scenar
     check_concurrent("pack icons out", "apply icons")
   })
 }
+
+const masters_config = `
+  {
+    "themes": {"light": {}, "dark": {"parents": ["light"]}},
+    "names": ["pen"], "sizes": [16], "scales": [1],
+    "folders": [{"path": "16", "size": 16}, {"path": "512", "size": 512}],
+    "extensions": ["png"], "order": ["size", "name", "theme"]
+  }
+  `
+
+// `patterns` is the inside of a JSON list.
+fn keep(patterns: Str, config: Str) {
+  write_file("icons/iconslim.json", config.replace(`"order"`, "\"keep\": [{patterns}], \"order\""))
+}
+
+// No lookup reaches the master.
+fn with_master(patterns: Str, scene: fn()) {
+  scenarios.run(main, autostart: false, () => {
+    keep(patterns, masters_config)
+    draw("light/16/pen.png", "a")
+    draw("dark/16/pen.png", "a")
+    write_file("icons/light/512/pen.png", "m".repeat(300))
+    write_file("icons/dark/index.theme", "dark\n")
+    scene()
+  })
+}
+
+test "apply leaves a kept master, and why names its pattern" with scenarios {
+  with_master(`"*/512"`, () => {
+    expect run_command("apply icons") == printed([
+      "Changes:",
+      "  remove dark/16/pen.png: light/16/pen.png stands in",
+      "",
+      "Checked 2 lookups, of which 0 found nothing. No answer changes.",
+      "Removed 1 of 3 icons and linked 0, saving 100 of 500 bytes (20%).",
+    ])
+    expect read_file("icons/light/512/pen.png") == "m".repeat(300)
+    expect run_command("why icons light/512/pen.png light/16/pen.png") == printed([
+      "light/512/pen.png stays.",
+      "  It's kept by */512.",
+      "light/16/pen.png stays.",
+      "  If it went, pen in light at 16@1x would find light/512/pen.png, which is another picture.",
+      "  Of the files that lookups try, no other that stays has the same bytes.",
+    ])
+  })
+}
+
+test "an empty list of patterns is the same as none" with scenarios {
+  with_master("", () => {
+    command = each("plan icons", "plan icons --pack")
+    result = run_command(command)
+    write_file("icons/iconslim.json", masters_config)
+    expect result.exit_code == 0 and result == run_command(command)
+  })
+}
+
+fn keeps_no_file(pattern: Str) -> Text {
+  "in the configuration, the pattern \"{pattern}\" keeps no file"
+}
+
+test "a pattern that keeps no file stops every command but lookup" with scenarios {
+  (patterns, typo) = each((`"light/16", "*/521"`, "*/521"), (`"*.png"`, "*.png"), (`""`, ""))
+  with_master(patterns, () => {
+    before = contents_of(".")
+    for command in [
+      "plan icons",
+      "plan icons --pack",
+      "apply icons",
+      "why icons light/16/pen.png",
+      "why icons light/16/pen.png --pack",
+      "pack icons out",
+    ] {
+      expect run_command(command) == refused(2, keeps_no_file(typo))
+    }
+
+    expect contents_of(".") == before
+    expect run_command("lookup icons pen --theme light --size 16")
+      == printed(["uses light/16/pen.png", "then light/512/pen.png"])
+  })
+}
+
+test "each mistyped pattern is named, once the links are sound" with scenarios {
+  with_master(`"ligth", "dark/*.theme", "*/521"`, () => {
+    command = each("apply icons", "pack icons out")
+    expect run_command(command)
+      == refused(2, "{keeps_no_file("ligth")}\niconslim: {keeps_no_file("*/521")}")
+    in_icons(folder => file_details.make_symlink_below(folder, "light/521", "gone"))
+    expect run_command(command) == refused(1, "the link light/521 dangles")
+  })
+}

@@ -60,6 +60,48 @@ pub fn World.without_links(self) -> World {
   World { config: @config, files, links: Map() }
 }
 
+// By each file or link that's kept, the first pattern that matches some path to it, or a folder on
+// that path.
+pub fn World.kept(self) -> Map<Text, Text> {
+  var kept = Map<Text, Text>()
+  paths = @without_links().files.keys()
+  for pattern in @config.keep.reversed() {
+    for path in paths {
+      if keeps(pattern, path) { kept[@chain(path, [])[0]] = pattern }
+    }
+  }
+
+  kept
+}
+
+fn keeps(pattern: [u8], path: [u8]) -> Bool {
+  if pattern.is_empty() { return path.is_empty() or path[0] == '/' }
+  if pattern[0] != '*' {
+    return path.first() == pattern[0] and keeps(pattern[1..], path[1..])
+  }
+
+  keeps(pattern[1..], path)
+    or (not path.is_empty() and path[0] != '/' and keeps(pattern, path[1..]))
+}
+
+// Adds a few patterns. Each is made from a file's path, so that it keeps at least that file.
+pub fn World.with_patterns(self, seed: u64) -> World {
+  var rng = random.new(~seed), world = copy self
+  paths = @without_links().files.keys()
+  for _ in 0..1 + rng.below(3) {
+    path = rng.choice(paths) else break
+    parts = path.split('/').map(part => {
+      start = rng.below(part.size + 1)
+      end = start + rng.below(part.size - start + 1)
+      ["*", "{part[..start]}*{part[end..]}", "{part}", "{part}"][rng.below(4)]
+    })
+
+    world.config.keep.push(parts.first_items([1, 2, 2, 3, 3, 3, 3, 3][rng.below(8)]).join("/"))
+  }
+
+  world
+}
+
 // The bytes that files and links take up.
 pub fn World.size(self, path: Str) -> Int { (@files.get(path) else @links.get(path))?.size else 0 }
 

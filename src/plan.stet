@@ -7,7 +7,11 @@ import ./survey { Survey }
 import ./tree
 
 // A stand-in answers a lookup that the removed icon used to. There's none if no lookup reached it.
-pub type Fate = removed(stand_in: IconId?) | linked(Hold, target: IconId) | stays(Hold, Obstacle)
+pub type Fate =
+  | removed(stand_in: IconId?)
+  | linked(Hold, target: IconId)
+  | stays(Hold, Obstacle)
+  | kept(pattern: Text)
 
 // The order matters: every lookup is right after each step, so the work can stop anywhere, but a
 // removal may only be safe because of an earlier one.
@@ -55,7 +59,7 @@ pub fn Plan.spares(self, survey: Survey) -> Map<Text, Text> {
     spare = try match @fates[id] {
       :removed(stand_in) => stand_in else by_picture.get(survey.pictures[id])
       :linked(_, target) => some(target)
-      :stays(_, _) => panic("a step changes its icon")
+      :stays(_, _) | :kept(_) => panic("a step changes its icon")
     }
 
     some((copy survey.path(id), survey.catalog.icons[spare].file))
@@ -70,6 +74,7 @@ spec fn Fate.is_true(self, survey: Survey, removals: [IconId], id: IconId) -> Bo
     :stays(hold, obstacle) => not removals.has(id)
       and hold.is_true(survey, removals, id)
       and obstacle.is_true(survey, removals, id)
+    :kept(pattern) => not removals.has(id) and survey.kept.get(survey.path(id)) == pattern
   }
 }
 
@@ -89,7 +94,9 @@ pub fn make(survey: Survey) -> Plan {
 
   // A target stays as it is. It has the same picture as its links, so they change no lookup.
   claim every fate in result.fates {
-    if fate is :linked(_, target) { result.fates.get(target) is some(:stays(_, :chosen_target)) }
+    if fate is :linked(_, target) {
+      result.fates.get(target) is some(:stays(_, :chosen_target) | :kept(_))
+    }
   }
 
   ranking = ranked(survey)
@@ -98,6 +105,7 @@ pub fn make(survey: Survey) -> Plan {
   stand_ins = removing.find_stand_ins(survey, pruned)
   fates: List<Fate> = survey.ids().map(id => {
     if pruned.is_removed[id] { return :removed(stand_ins[id]) }
+    if survey.kept.get(survey.path(id)) is some(pattern) { return :kept(pattern) }
     match groups.verdict(survey, pruned, id) {
       :link_to(target) => :linked(removing.hold(survey, pruned, id), target)
       :keep(obstacle) => :stays(removing.hold(survey, pruned, id), obstacle)

@@ -9,7 +9,7 @@ fn steps(lines: [Str], config: Config = three_themes()) -> List<Text> {
   plan.steps().map(id => match plan.fates[id] {
     :removed(_) => "remove {survey.path(id)}"
     :linked(_, target) => "link {survey.path(id)} to {survey.path(target)}"
-    :stays(_, _) => panic("a step changes its icon")
+    :stays(_, _) | :kept(_) => panic("a step changes its icon")
   })
 }
 
@@ -93,6 +93,23 @@ test "no link is made to a file that's removed, optional or a link" {
     == []
 }
 
+fn keeping(patterns: [Text]) -> Config { Config { ..three_themes(), keep: patterns } }
+
+test "a kept copy stays, and the one that it covers for goes instead" {
+  expect steps(["light/16/brush.png = a", "light/32/brush.png = a"], keeping(["*/16"]))
+    == ["remove light/32/brush.png"]
+}
+
+test "a kept link holds its file in place, but a kept file doesn't hold a link to it" {
+  lines: List<Str> = [
+    "light/16/edit-copy.png = a",
+    "light/16/edit.png = b",
+    "light/32/edit.png -> ../16/edit.png",
+  ]
+  expect steps(lines, keeping(["light/32"])) == []
+  expect steps(lines, keeping(["light/16"])) == ["remove light/32/edit.png"]
+}
+
 // No link may need an optional theme, unless it's in that theme and was there at the start.
 fn World.has_sound_links(self, start: World) -> Bool {
   optional = model.optional_themes(@config)
@@ -116,9 +133,15 @@ fn expect_answers_to_hold(start: World) {
     (paths, query.missing, start.show(paths, query.missing))
   })
 
+  kept = start.kept().keys()
   var world = start
   for change in changes {
     world = after(world, change)
+    for path in kept {
+      expect world.chain(path, []) == start.chain(path, [])
+      expect world.show([path], []) == start.show([path], [])
+    }
+
     expect world.has_sound_links(start)
     for (paths, missing, picture) in lookups { expect world.show(paths, missing) == picture }
   }
@@ -130,6 +153,16 @@ test "the model's answers hold after every step, whichever themes are installed"
 
 test "they also hold when a theme has many optional ancestors" (seed: u64) {
   expect_answers_to_hold(model.random_lineage(seed))
+}
+
+test "they also hold when files are kept, and those open as they did" (seed: u64) {
+  expect_answers_to_hold(model.random_world(seed).with_patterns(seed))
+}
+
+test "the model agrees on which files are kept, and by which pattern" (seed: u64) {
+  world = model.random_world(seed).with_patterns(seed)
+  expect survey_world(world).kept == world.kept()
+  expect fixtures.flat_world(world).survey.kept == world.without_links().kept()
 }
 
 test "the model agrees that each icon that stays is held as the plan says" (seed: u64) {
@@ -154,6 +187,7 @@ test "the model agrees that each icon that stays is held as the plan says" (seed
 
 test "planning again partway through gives the rest of the same plan" (seed: u64, stop: u8) {
   var world = model.random_world(seed)
+  if each(false, true) { world = world.with_patterns(seed) }
   survey = survey_world(world)
   changes = make(survey).changes(survey)
   done = Int(stop) % (changes.size + 1)

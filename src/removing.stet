@@ -3,7 +3,7 @@ import ./catalog { IconId }
 import ./pruning { Need, Pruning }
 import ./survey { Dependent, Survey }
 
-// Why an icon can't be removed.
+// Why an icon that isn't kept can't be removed.
 pub type Hold = needed(Need) | linked_from(path: Text)
 
 // An icon is only removed after every link that leads to it or through it.
@@ -50,6 +50,7 @@ pub fn remove_all(survey: Survey, ranked: [IconId]) -> Pruning {
   var waiting_for = List.filled(ranked.size, List<Int>())
   while untried.pop((a, b) => a < b) is some(rank) {
     id = ranked[rank]
+    if survey.is_kept(id) { continue }
     if dependent(survey, pruned, id) is some(link) {
       if link.id is some(blocker) { waiting_for[blocker].push(rank) }
     } else if pruned.remove_unless_needed(id) is some(need) {

@@ -51,7 +51,7 @@ fn steps(survey: Survey, plan: Plan, lost: Set<Picture>) -> List<Text> {
         "remove {survey.path(id)}: no lookup reaches it, and NO COPY of its picture stays"
       :removed(none) => "remove {survey.path(id)}: no lookup reaches it"
       :linked(_, target) => "link   {survey.path(id)} to {survey.path(target)}"
-      :stays(_, _) => panic("a step changes its icon")
+      :stays(_, _) | :kept(_) => panic("a step changes its icon")
     }
   })
 }
@@ -98,7 +98,7 @@ fn bytes_saved(survey: Survey, plan: Plan, id: IconId) -> Int {
     :removed(_) => survey.size(id)
     :linked(_, target) =>
       survey.size(id) - tree.link_size(tree.relative_target(survey.path(id), survey.path(target)))
-    :stays(_, _) => 0
+    :stays(_, _) | :kept(_) => 0
   }
 }
 

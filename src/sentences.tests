@@ -20,6 +20,7 @@ data Run {
   plan: Plan,
   searches: List<Search>,
   tried: Set<Text>,
+  kept: Map<Text, Text>,
 }
 
 fn run(start: World) -> Run {
@@ -40,6 +41,7 @@ fn run(start: World) -> Run {
     plan,
     searches,
     tried: Set.of(paths.map(path => start.chain(path, [])[0])),
+    kept: start.kept(),
   }
 }
 
@@ -177,7 +179,9 @@ fn Run.expect_left_alone(self, path: Str, line: Str) {
 fn Run.expect_explanation(self, path: Str, lines: [Text]) {
   is_unchanged = @end.files.get(path) == @start.files.get(path)
     and @end.links.get(path) == @start.links.get(path)
-  if lines[0] == "{path} is left alone." {
+  if @tried.has(path) and @kept.get(path) is some(pattern) {
+    expect is_unchanged and lines == ["{path} stays.", "  It's kept by {pattern}."]
+  } else if lines[0] == "{path} is left alone." {
     expect is_unchanged and not @tried.has(path) and lines.size == 2
     @expect_left_alone(path, lines[1])
   } else if lines[0] == "{path} stays." {
@@ -202,8 +206,13 @@ fn Run.paths(self) -> List<Text> {
   @start.files.keys() + @start.links.keys().filter(link => not link.ends_with("@2"))
 }
 
+fn with_and_without_patterns(world: World, seed: u64) -> World {
+  each(world, world.with_patterns(seed))
+}
+
 test "all that why says of a file is true" (seed: u64) {
-  run = run(if seed % 4 == 0 { model.random_lineage(seed) } else { model.random_world(seed) })
+  world = if seed % 4 == 0 { model.random_lineage(seed) } else { model.random_world(seed) }
+  run = run(with_and_without_patterns(world, seed))
   for path in run.start.files.keys() + run.start.links.keys() {
     run.expect_explanation(path, explain.file(run.survey, run.plan, path))
   }
@@ -236,7 +245,7 @@ fn section(preview: [Text], title: Str) -> List<Text> {
 }
 
 test "the preview names just what changes, and all that it says is true" (seed: u64) {
-  run = run(model.random_world(seed))
+  run = run(with_and_without_patterns(model.random_world(seed), seed))
   (start, end, survey) = (run.start, run.end, run.survey)
   lost = losses.find(survey, run.plan, path => some(copy start.files[path].bytes))
   preview = report.preview(survey, run.plan, lost)
@@ -249,9 +258,10 @@ test "the preview names just what changes, and all that it says is true" (seed: 
     run.expect_explanation(lines[0].trim_suffix(" stays."), lines)
   }
 
-  // Only one file with each picture may stay without an explanation.
+  // Apart from the kept ones, only one file with each picture may stay without an explanation.
+  expect run.kept.keys().all(path => not surprises.has("{path} stays."))
   unexplained = run.tried.keys()
-    .filter(path => not surprises.has("{path} stays."))
+    .filter(path => not surprises.has("{path} stays.") and not run.kept.has(path))
     .filter_map(path => end.files.get(path).map(bytes => "{bytes}"))
   expect Set.of(unexplained).size == unexplained.size
 

@@ -1,6 +1,7 @@
 // All that's known about an icon folder at one moment.
 import ./catalog { Catalog, Icon, IconId }
 import ./config { Config }
+import ./keeping { Kept }
 import ./pruning { Picture }
 import ./tree { Tree, top_folder }
 
@@ -12,6 +13,7 @@ pub data Survey {
   pictures: List<Picture>,
   dependents: List<List<Dependent>>,
   behind_links: Map<Text, IconId>,  // for each path that an icon's link needs, one such icon
+  kept: Kept,
 } where pictures.size == catalog.icons.size and dependents.size == catalog.icons.size
 
 // A link that leads to an icon or through it. It has an id if it's an icon itself.
@@ -41,10 +43,11 @@ pub fn take_survey<E>(
   picture_in: fn(Str) -> Picture fails E,
 ) -> Survey {
   catalog = catalog.listed(config, tree)
+  kept = keeping.find(tree, config.keep)
   pictures = catalog.icons.map(icon => picture_in(icon.file))
   dependents = find_dependents(tree, catalog.icons)
   behind_links = find_behind_links(tree, catalog.icons)
-  Survey { config, tree, catalog, pictures, dependents, behind_links }
+  Survey { config, tree, catalog, pictures, dependents, behind_links, kept }
 }
 
 fn find_behind_links(tree: Tree, icons: [Icon]) -> Map<Text, IconId> {
@@ -85,6 +88,8 @@ pub fn Survey.ids(self) -> List<IconId> { List.filled_by(@catalog.icons.size, id
 pub fn Survey.path(self, id: IconId) -> Str { @catalog.icons[id].path }
 
 pub fn Survey.is_link(self, id: IconId) -> Bool { @catalog.icons[id].file != @path(id) }
+
+pub fn Survey.is_kept(self, id: IconId) -> Bool { @kept.has(@path(id)) }
 
 pub fn Survey.is_optional(self, id: IconId) -> Bool { @config.is_optional(top_folder(@path(id))) }
 
