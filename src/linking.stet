@@ -10,6 +10,7 @@ pub data Twin {
   path: Text,
   size: Size,
   is_optional: Bool,
+  is_kept: Bool,
   dependent: Text?,  // a link that already leads to it
 }
 
@@ -25,12 +26,14 @@ pub type Obstacle =
 pub type Verdict = link_to(IconId) | keep(Obstacle)
 
 // Returns the twin that stays a file for the others to link to. The best choices come first in
-// `twins`, but one that links already lead to has to stay a file anyway.
+// `twins`, but one that's kept, or that links already lead to, has to stay a file anyway.
 pub fn choose_target(twins: [Twin]) -> Size? {
   claim if result is some(at) { at < twins.size and not twins[at].is_optional }
   claim (result is none) == twins.all(twin => twin.is_optional)
 
-  twins.find_where(twin => not twin.is_optional and twin.dependent is not none)
+  twins.find_where(twin => not twin.is_optional and twin.is_kept and twin.dependent is not none)
+    else twins.find_where(twin => not twin.is_optional and twin.is_kept)
+    else twins.find_where(twin => not twin.is_optional and twin.dependent is not none)
     else twins.find_where(twin => not twin.is_optional)
 }
 
@@ -104,6 +107,7 @@ fn twin_of(survey: Survey, pruned: Pruning, id: IconId) -> Twin {
     path: survey.path(id),
     size: survey.size(id),
     is_optional: survey.is_optional(id),
+    is_kept: survey.is_kept(id),
     dependent: removing.dependent(survey, pruned, id)?.path,
   }
 }
@@ -161,7 +165,7 @@ pub fn Groups.new(survey: Survey, pruned: Pruning, ranking: [IconId]) -> Groups 
   Groups { twins: groups, targets }
 }
 
-// Decides whether an icon that isn't removed becomes a link.
+// Decides whether an icon that's neither removed nor kept becomes a link.
 pub fn Groups.verdict(self, survey: Survey, pruned: Pruning, id: IconId) -> Verdict {
   proved require @is_true(survey, pruned.removals) and not pruned.removals.has(id)
   claim match result {

@@ -561,3 +561,34 @@ test "each mistyped pattern is named, once the links are sound" with scenarios {
     expect run_command(command) == refused(1, "the link light/521 dangles")
   })
 }
+
+test "twins link to a kept copy, and among several to the usual one" with scenarios {
+  config = `
+    {
+      "themes": {"light": {}}, "names": ["app", "box", "pen"], "sizes": [16], "scales": [1],
+      "folders": [{"path": "16", "size": 16}],
+      "extensions": ["png"], "order": ["size", "name", "theme"]
+    }
+    `
+  scenarios.run(main, autostart: false, () => {
+    keep(`"light/*/app*.png"`, config.replace(`"box", `, ""))
+    for name in ["app", "pen"] { draw("light/16/{name}.png", "a") }
+    expect run_command("plan icons") == printed([
+      "Changes:",
+      "  link   light/16/pen.png to light/16/app.png",
+      "",
+      "Checked 2 lookups, of which 0 found nothing. No answer changes.",
+      "Would remove 0 of 2 icons and link 1, saving 93 of 200 bytes (46%).",
+    ])
+
+    keep(`"light/16/app.png", "light/16/box.png"`, config)
+    draw("light/16/box.png", "a")
+    expect run_command("plan icons") == printed([
+      "Changes:",
+      "  link   light/16/pen.png to light/16/box.png",
+      "",
+      "Checked 3 lookups, of which 0 found nothing. No answer changes.",
+      "Would remove 0 of 3 icons and link 1, saving 93 of 300 bytes (31%).",
+    ])
+  })
+}

@@ -155,6 +155,7 @@ fn Run.expect_link(self, path: Str, target: Str) {
   expect @end.chain(path, []) == [copy path, copy target] and not @is_optional(target)
   expect @end.files.get(target) == @start.files.get(path)
   expect @end.size(path) == link_size(path, target) and @end.size(path) < @start.size(path)
+  expect @kept.has(target) or @twins(path).all(twin => not @kept.has(twin) or @is_optional(twin))
 }
 
 // Every path that a lookup tries would still open without it.
