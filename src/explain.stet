@@ -89,6 +89,7 @@ fn icon_in_pack(survey: Survey, pack: Pack, id: IconId) -> List<Text> {
   path = survey.path(id)
   match pack.fates[id] {
     :left_out(stand_in) => gone(survey, path, stand_in)
+    :kept(pattern) => kept(path, pattern)
     :packed(need) => {
       sets = pack.sets.filter(set => set.members.has(id))
       ["{path} stays.", "  {why_held(survey, :needed(need))}"] + sets.map(

@@ -592,3 +592,35 @@ test "twins link to a kept copy, and among several to the usual one" with scenar
     ])
   })
 }
+
+test "a pack has a kept icon, and leaves out the rest of its set" with scenarios {
+  scenarios.run(main, autostart: false, () => {
+    keep(`"dark/16"`, pen_config)
+    for folder in ["light/16", "dark/16", "dark/32"] { draw("{folder}/pen.png", "a") }
+    expect run_command("pack icons out") == printed([
+      "Left out:",
+      "  dark/32/pen.png: dark/16/pen.png stands in",
+      "",
+      "Checked 4 lookups, of which 0 found nothing. No answer changes.",
+      "Packed 2 of 3 icons, saving 100 of 300 bytes (33%).",
+    ])
+    expect contents_of("out").has("dark/16/pen.png: a")
+  })
+}
+
+test "why --pack names the first pattern, and says nothing of a kept icon's set" with scenarios {
+  scenarios.run(main, autostart: false, () => {
+    keep(`"*/32", "light/32/pen.png"`, pen_config.replace(`, "dark": {"parents": ["light"]}`, ""))
+    draw("light/16/pen.png", "a")
+    for name in ["pen", "old"] { draw("light/32/{name}.png", "b") }
+    expect run_command("why icons light/32/pen.png light/16/pen.png light/32/old.png --pack")
+      == printed([
+        "light/32/pen.png stays.",
+        "  It's kept by */32.",
+        "light/16/pen.png stays.",
+        "  If it went, pen in light at 16@1x would find light/32/pen.png, which is another picture.",
+        "light/32/old.png is left alone.",
+        "  No listed lookup tries it.",
+      ])
+  })
+}

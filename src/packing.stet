@@ -7,7 +7,7 @@ import ./survey { Survey }
 import ./tree
 
 // A stand-in answers a lookup that the icon used to. There's none if no lookup reached it.
-pub type Fate = left_out(stand_in: IconId?) | packed(Need)
+pub type Fate = left_out(stand_in: IconId?) | packed(Need) | kept(pattern: Text)
 
 // The icons of one name in one theme, across folders and extensions.
 data IconSet { name: Text, theme: Text, members: List<IconId> }
@@ -15,7 +15,8 @@ data IconSet { name: Text, theme: Text, members: List<IconId> }
 // What's left of a set, and a lookup that would change if it all went.
 pub data HeldSet { name: Text, theme: Text, members: List<IconId>, need: Need }
 
-// `fates` has an entry for each icon, and `sets` for each set with several that are packed.
+// `fates` has an entry for each icon, and `sets` for each set with several that are packed, and no
+// kept one.
 pub data Pack { fates: List<Fate>, left_out: List<IconId>, sets: List<HeldSet> }
 
 spec fn Fate.is_true(self, survey: Survey, left_out: [IconId], id: IconId) -> Bool {
@@ -24,13 +25,14 @@ spec fn Fate.is_true(self, survey: Survey, left_out: [IconId], id: IconId) -> Bo
     :left_out(stand_in) =>
       left_out.has(id) and pruning.is_stand_in(searches, survey.pictures, left_out, id, stand_in)
     :packed(need) => not left_out.has(id) and need.is_true(searches, survey.pictures, left_out, id)
+    :kept(pattern) => not left_out.has(id) and survey.kept.get(survey.path(id)) == pattern
   }
 }
 
 pub fn make(survey: Survey) -> Pack {
   claim pruning.ends_with_same_answers(survey.catalog.searches, survey.pictures, result.left_out)
 
-  // Each icon has a fate, whose reason is true. So none that's packed could go alone.
+  // Each icon has a fate, whose reason is true. So none could go alone, unless it's kept.
   claim result.fates.size == survey.catalog.icons.size
   claim every id: IconId {
     if result.fates.get(id) is some(fate) { fate.is_true(survey, result.left_out, id) }
@@ -45,10 +47,11 @@ pub fn make(survey: Survey) -> Pack {
   stand_ins = pruned.stand_ins()
   fates: List<Fate> = survey.ids().map(id => {
     if pruned.is_removed[id] { return :left_out(stand_ins[id]) }
+    if survey.kept.get(survey.path(id)) is some(pattern) { return :kept(pattern) }
     :packed(pruned.need(id) else panic("an icon that nothing holds has been removed"))
   })
 
-  Pack { fates, sets: sets.filter_map(set => hold(pruned, set)), left_out: pruned.removals }
+  Pack { fates, sets: sets.filter_map(set => hold(survey, pruned, set)), left_out: pruned.removals }
 }
 
 // An extension may have a dot in it, so one file can have two names, and be in two sets.
@@ -80,7 +83,8 @@ fn take_turns(ranking: [IconId], sets: [IconSet]) -> List<List<IconId>> {
   turns
 }
 
-// Removes groups until no more can go. The next is always the first that can.
+// Removes groups until no more can go. The next is always the first that can. One with a kept icon
+// never does.
 fn remove_all(survey: Survey, take turns: List<List<IconId>>) -> Pruning {
   claim result.searches == survey.catalog.searches and result.pictures == survey.pictures
 
@@ -89,6 +93,7 @@ fn remove_all(survey: Survey, take turns: List<List<IconId>>) -> Pruning {
   var waiting_for = List.filled(survey.pictures.size, List<Int>())
   while untried.pop((a, b) => a < b) is some(turn) {
     edit group = groups[turn]
+    if group.any(id => survey.is_kept(id)) { continue }
     group.retain(id => not pruned.is_removed[id])
     if pruned.remove_together(group) is some(need) {
       // That lookup holds the group for as long as the fallback stays.
@@ -103,14 +108,15 @@ fn remove_all(survey: Survey, take turns: List<List<IconId>>) -> Pruning {
   pruned
 }
 
-// Names the first lookup that holds the set. It's none unless several of its icons remain.
-fn hold(pruned: Pruning, set: IconSet) -> HeldSet? {
+// Names the first lookup that holds the set. It's none unless several of its icons remain, and no
+// kept one does.
+fn hold(survey: Survey, pruned: Pruning, set: IconSet) -> HeldSet? {
   claim if result is some(held) {
     held.need.holds_all(pruned.searches, pruned.pictures, pruned.removals, held.members)
   }
 
   members = set.members.filter(id => not pruned.is_removed[id])
-  if members.size < 2 { return none }
+  if members.size < 2 or members.any(id => survey.is_kept(id)) { return none }
   need = pruned.need_of_all(members) else panic("a set that nothing holds has been removed")
   HeldSet { name: set.name, theme: set.theme, members, need }
 }

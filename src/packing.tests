@@ -1,4 +1,4 @@
-import ./config { Config, Theme }
+import ./config { Config, Folder, Theme }
 import ./fixtures { after, survey_of, survey_world, three_themes }
 import ./model { World }
 
@@ -49,8 +49,34 @@ test "an optional parent's set can't stand in" {
   expect sets_left_out([set("ink", "brush", "a"), set("contrast", "brush", "a")], config) == []
 }
 
+test "a set with a kept icon doesn't go whole, but its other icons may go alone" {
+  config = Config {
+    ..three_themes(),
+    folders: three_themes().folders + [Folder { path: "40", size: 40 }],
+    keep: ["dark/40"],
+  }
+
+  kept: List<Text> = ["dark/40/brush.png = a32"]
+  expect sets_left_out([set("light", "brush", "a"), set("dark", "brush", "a"), kept], config)
+    == ["dark/32/brush.png"]
+}
+
+test "of two sets that cover for each other, the one with a kept icon stays" {
+  config = Config { ..three_themes(), keep: ["*/16/edit-*"] }
+  expect sets_left_out([set("light", "edit", "a"), set("light", "edit-copy", "a")], config)
+    == ["light/16/edit.png", "light/32/edit.png"]
+}
+
+test "a pattern keeps the copy that takes a link's place, and not the original too" {
+  config = Config { ..three_themes(), keep: [each("light/16", "light/16/brush.png")] }
+  link = each("light/16 -> 32", "light/16/brush.png -> ../32/brush.png")
+  survey = fixtures.flat_of(config, ["light/32/brush.png = a", link]).survey
+  expect make(survey).left_out.map(id => "{survey.path(id)}") == ["light/32/brush.png"]
+}
+
 test "the answers hold, and then no icon could go alone and no set whole" (seed: u64) {
-  start = model.random_sets(seed)
+  var start = model.random_sets(seed)
+  if each(false, true) { start = start.with_patterns(seed) }
   survey = survey_world(start)
   var end = copy start
   for id in make(survey).left_out { end = after(end, :remove(survey.path(id))) }
@@ -62,8 +88,11 @@ test "the answers hold, and then no icon could go alone and no set whole" (seed:
 
   for paths in lookups { expect end.show(paths, []) == start.show(paths, []) }
   icons = Set.of(lookups.flat_map(paths => paths)).keys().filter(path => end.files.has(path))
+  kept = start.kept()
+  expect kept.keys().all(path => end.files.has(path))
   for icon in icons {
     for going in [[icon], icons.filter(other => model.set_of(other) == model.set_of(icon))] {
+      if going.any(path => kept.has(path)) { continue }
       expect lookups.any(paths => {
         end.show(paths.filter(path => not going.has(path)), []) != end.show(paths, [])
       })

@@ -136,10 +136,10 @@ pub fn of_pack(survey: Survey, pack: Pack, is_done: Bool) -> List<Text> {
   left_out = pack.left_out.sorted_by(id => survey.path(id)).map(id => match pack.fates[id] {
     :left_out(some(stand_in)) => "{survey.path(id)}: {survey.path(stand_in)} stands in"
     :left_out(none) => "{survey.path(id)}: no lookup reaches it"
-    :packed(_) => panic("an icon that's left out has that fate")
+    :packed(_) | :kept(_) => panic("an icon that's left out has that fate")
   })
 
-  packed = pack.fates.count(fate => fate is :packed(_))
+  packed = pack.fates.count(fate => fate is :packed(_) | :kept(_))
   icons = "{packed.with_commas()} of {pack.fates.size.with_noun("icon")}"
   saving = describe_saving(survey, pack.left_out.sum(id => survey.size(id)))
   section("Left out:", left_out) + left_alone(survey) + [

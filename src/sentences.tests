@@ -283,7 +283,8 @@ test "the preview names just what changes, and all that it says is true" (seed: 
 
 // A pack starts from the folder with no links, and ends with what it doesn't leave out.
 fn run_pack(seed: u64) -> (Run, Pack) {
-  world = if seed % 2 == 0 { model.random_world(seed) } else { model.random_sets(seed) }
+  plain = if seed % 2 == 0 { model.random_world(seed) } else { model.random_sets(seed) }
+  world = with_and_without_patterns(plain, seed)
   survey = fixtures.flat_world(world).survey
   pack = packing.make(survey)
   var end = world.without_links()
@@ -295,7 +296,7 @@ test "all that why says of a file in a pack is true" (seed: u64) {
   (run, pack) = run_pack(seed)
   for path in run.paths() {
     lines = explain.file_in_pack(run.survey, pack, path)
-    if lines[0] != "{path} stays." {
+    if lines[0] != "{path} stays." or run.kept.has(path) {
       run.expect_explanation(path, lines)
       continue
     }
@@ -303,7 +304,8 @@ test "all that why says of a file in a pack is true" (seed: u64) {
     run.expect_hold(path, lines[1])
     set = run.tried.keys()
       .filter(other => run.end.files.has(other) and model.set_of(other) == model.set_of(path))
-    expect set.has(path) and lines.size == if set.size == 1 { 2 } else { 3 }
+    is_explained = set.size > 1 and not set.any(member => run.kept.has(member))
+    expect set.has(path) and lines.size == if is_explained { 3 } else { 2 }
     if lines.get(2) is some(line) {
       some([lookup, found]) = blanks(line, "If all of {model.set_of(path)} went, * would find *.")
         else panic("unknown: {line}")
