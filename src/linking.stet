@@ -30,6 +30,9 @@ pub type Verdict = link_to(IconId) | keep(Obstacle)
 pub fn choose_target(twins: [Twin]) -> Size? {
   claim if result is some(at) { at < twins.size and not twins[at].is_optional }
   claim (result is none) == twins.all(twin => twin.is_optional)
+  claim if twins.any(twin => twin.is_kept and not twin.is_optional) {
+    result is some(at) and twins[at].is_kept
+  }
 
   twins.find_where(twin => not twin.is_optional and twin.is_kept and twin.dependent is not none)
     else twins.find_where(twin => not twin.is_optional and twin.is_kept)
@@ -66,9 +69,15 @@ spec fn are_twins(survey: Survey, removals: [IconId], id: Int, other: Int) -> Bo
 }
 
 // The target is a twin that's always installed, and no link that stays leads through the new one.
+// It's a kept one, if there's such a twin.
 pub spec fn may_link(survey: Survey, removals: [IconId], id: IconId, target: IconId) -> Bool {
   are_twins(survey, removals, id, target)
     and not survey.is_optional(target)
+    and (survey.is_kept(target) or every other: IconId {
+      if are_twins(survey, removals, id, other) and survey.is_kept(other) {
+        survey.is_optional(other)
+      }
+    })
     and every link in survey.dependents[id] { is_gone(link, removals) }
 }
 
@@ -92,6 +101,7 @@ pub spec fn Obstacle.is_true(self, survey: Survey, removals: [IconId], id: IconI
 spec fn Twin.is_true(self, survey: Survey, removals: [IconId]) -> Bool {
   is_file_left(survey, removals, @id)
     and @is_optional == survey.is_optional(@id)
+    and @is_kept == survey.is_kept(@id)
     and match @dependent {
       some(link) => stays_linked_from(survey, removals, @id, link)
       none => every link in survey.dependents[@id] { is_gone(link, removals) }

@@ -31,6 +31,7 @@ spec fn Fate.is_true(self, survey: Survey, left_out: [IconId], id: IconId) -> Bo
 
 pub fn make(survey: Survey) -> Pack {
   claim pruning.ends_with_same_answers(survey.catalog.searches, survey.pictures, result.left_out)
+  claim every id in result.left_out { not survey.is_kept(id) }
 
   // Each icon has a fate, whose reason is true. So none could go alone, unless it's kept.
   claim result.fates.size == survey.catalog.icons.size
@@ -40,6 +41,7 @@ pub fn make(survey: Survey) -> Pack {
 
   claim every set in result.sets {
     set.need.holds_all(survey.catalog.searches, survey.pictures, result.left_out, set.members)
+      and every id in set.members { not survey.is_kept(id) }
   }
 
   sets = find_sets(survey)
@@ -87,6 +89,7 @@ fn take_turns(ranking: [IconId], sets: [IconSet]) -> List<List<IconId>> {
 // never does.
 fn remove_all(survey: Survey, take turns: List<List<IconId>>) -> Pruning {
   claim result.searches == survey.catalog.searches and result.pictures == survey.pictures
+  claim every id in result.removals { not survey.is_kept(id) }
 
   var pruned = Pruning.new(survey.catalog.searches, survey.pictures), groups = turns
   var untried = Heap.of(List.filled_by(groups.size, turn => turn), (a, b) => a < b)
@@ -113,6 +116,7 @@ fn remove_all(survey: Survey, take turns: List<List<IconId>>) -> Pruning {
 fn hold(survey: Survey, pruned: Pruning, set: IconSet) -> HeldSet? {
   claim if result is some(held) {
     held.need.holds_all(pruned.searches, pruned.pictures, pruned.removals, held.members)
+      and every id in held.members { not survey.is_kept(id) }
   }
 
   members = set.members.filter(id => not pruned.is_removed[id])

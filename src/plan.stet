@@ -82,6 +82,12 @@ pub fn make(survey: Survey) -> Plan {
   claim pruning.keeps_answers(survey.catalog.searches, survey.pictures, result.removals)
   claim removing.leaves_no_link_dangling(survey, result.removals)
 
+  // No step touches a kept icon, or any that a kept link leads to or through.
+  claim every id in result.steps() { not survey.is_kept(id) }
+  claim every id in result.steps() {
+    every link in survey.dependents[id] { link.id is some(own) and not survey.is_kept(own) }
+  }
+
   // Each icon has a fate, whose reasons are true, and the links are just those that the fates name.
   claim result.fates.size == survey.catalog.icons.size
   claim every id: IconId {
@@ -90,6 +96,11 @@ pub fn make(survey: Survey) -> Plan {
 
   claim every id: IconId {
     result.links.has(id) == (result.fates.get(id) is some(:linked(_, _)))
+  }
+
+  // Every kept icon is said to be kept, so it's no surprise, and no other is.
+  claim every id: IconId {
+    if result.fates.get(id) is some(fate) { (fate is :kept(_)) == survey.is_kept(id) }
   }
 
   // A target stays as it is. It has the same picture as its links, so they change no lookup.

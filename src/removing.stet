@@ -44,6 +44,7 @@ pub fn remove_all(survey: Survey, ranked: [IconId]) -> Pruning {
   claim result.searches == survey.catalog.searches and result.pictures == survey.pictures
   claim pruning.keeps_answers(result.searches, result.pictures, result.removals)
   claim leaves_no_link_dangling(survey, result.removals)
+  claim every id in result.removals { not survey.is_kept(id) }
 
   var pruned = Pruning.new(survey.catalog.searches, survey.pictures)
   var untried = Heap.of(List.filled_by(ranked.size, rank => rank), (a, b) => a < b)
