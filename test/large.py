@@ -26,7 +26,7 @@ FOLDERS = {f"{size}@{scale}x": (size, scale) for size in SIZES for scale in (1, 
 NAMES = [f"tool{n // 10}" + (f"-mode{n % 10}" if n % 10 else "") for n in range(NAME_COUNT)]
 
 
-def make_icons():
+def make_icons(**more_config):
     rng = random.Random(1)
     for theme, share in [("light", 0.9), ("dark", 0.7), ("contrast", 0.4), ("print", 0.2)]:
         for folder, (size, scale) in FOLDERS.items():
@@ -49,6 +49,7 @@ def make_icons():
             "folders": [{"path": p, "size": size, "scale": k} for p, (size, k) in FOLDERS.items()],
             "extensions": ["png"],
             "order": ["size", "name", "theme"],
+            **more_config,
         }, file)
 
 
@@ -133,3 +134,21 @@ assert report[-1].startswith(
 )
 assert read_files() == (slimmed, size_after)
 assert not glob.glob(".partial*")
+
+# Afresh, with patterns that keep thousands of icons.
+shutil.rmtree("icons")
+shutil.rmtree("out")
+make_icons(keep=["*/64@2x", "dark/*/tool1*.png"])
+kept = {
+    (theme, folder, name): contents
+    for (theme, folder, name), contents in original.items()
+    if folder == "64@2x" or (theme == "dark" and name.startswith("tool1"))
+}
+run("pack", "out")
+run("apply")
+for top in ["icons", "out"]:
+    contents, size = read_files(top)
+    assert kept.items() <= contents.items() and answers(contents) == expected
+    assert size < size_before
+assert not any(os.path.islink(os.path.join("icons", *key)) for key in kept)
+assert run("plan")[-1] == "There's nothing to slim."

@@ -5,6 +5,7 @@ The planner and the audit both follow links by the program's own rules, so only 
 show that those are wrong. Here the optional theme really is taken away.
 """
 import contextlib
+import glob
 import itertools
 import json
 import os
@@ -183,6 +184,58 @@ def try_folder(seed):
     return bad_count, len(changed)
 
 
+def files_kept_by(pattern):
+    """Returns a path to each file that the pattern keeps, with the real name of that file or link."""
+    waiting, entered, files = glob.glob(f"icons/{pattern}"), set(), {}
+    while waiting:
+        path = waiting.pop()
+        if os.path.isfile(path):
+            folder, name = os.path.split(path)
+            files[path[6:]] = os.path.relpath(f"{os.path.realpath(folder)}/{name}", "icons")
+        elif os.path.realpath(path) not in entered:
+            entered.add(os.path.realpath(path))
+            waiting += glob.glob(f"{path}/*")
+    return files
+
+
+def try_pattern(seed):
+    """Returns the number of kept files."""
+    rng = random.Random(seed)
+    make_icons(rng)
+    while bad := bad_links():
+        for link in bad:
+            os.remove(f"icons/{link}")
+    parts = [rng.choice([*LINEAGES, "*t"]), rng.choice([*SIZES, "*"]), rng.choice([*FILES, "*n*"])]
+    pattern = "/".join(parts[:rng.randint(1, 3)])
+    with open("icons/iconslim.json", "w") as file:
+        json.dump({**CONFIG, "keep": [pattern]}, file)
+
+    kept = files_kept_by(pattern)
+    before, expected, contents = entries(), answers(), {path: read(path) for path in kept}
+    packing, applying = run("pack", "out"), run("apply")
+    after = entries()
+    if kept:
+        assert applying.returncode == 0 and answers() == expected and not bad_links(), seed
+        assert {path: read(path) for path in kept} == contents, seed
+        assert all(after[name] == before[name] for name in kept.values()), seed
+    else:
+        assert applying.returncode == 2 and pattern in applying.stderr and after == before, seed
+    shutil.rmtree("icons")
+
+    if "would never end" not in packing.stderr:
+        assert packing.returncode == applying.returncode, (seed, packing.stderr)
+    assert os.path.exists("out") == (packing.returncode == 0), seed
+    if packing.returncode == 0:
+        os.rename("out", "icons")
+        assert {path: read(path) for path in kept} == contents and answers() == expected, seed
+        shutil.rmtree("icons")
+    return len(kept)
+
+
 bad_count, change_count = map(sum, zip(*map(try_folder, range(300))))
 print(f"{bad_count} bad links were refused, and {change_count} changes were made")
 assert bad_count > 300 and change_count > 300
+
+kept_counts = [try_pattern(seed) for seed in range(300)]
+print(f"{sum(kept_counts)} files were kept, and {kept_counts.count(0)} patterns kept none")
+assert sum(kept_counts) > 300 and kept_counts.count(0) > 10
