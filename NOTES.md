@@ -72,7 +72,8 @@
   dot too. So one that's empty, or has a part that's empty, . or .., keeps no file: write `light/512`
   and not `light/512/`.
 - Any file or link to one will do for a pattern, even if it isn't an icon or an earlier pattern keeps
-  it too. Empty folders won't, and nor will anything in a folder named .git, real or linked.
+  it too. Empty folders won't. Nothing in a folder named .git, real or linked, is ever kept, and nor
+  is an .iconslim-draft link.
 - Every pattern that keeps no file is named. Bad links are reported first, with exit code 1.
 - A kept link stays a link. The file that it leads to isn't kept by that, so it may be a surprising
   survivor, or be left out of a pack.

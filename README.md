@@ -41,6 +41,25 @@ temporary links.
 OUT can't exist yet, or be inside ICONS. It appears whole or not at all. If `pack` is killed, it may
 leave a folder named .partial-tree-of-OUT beside it, which running it again clears away.
 
+## Keeping files
+To protect files that no lookup needs, such as masters or an icon that the desktop opens by its
+path, list patterns for them in the configuration:
+
+    "keep": ["*/512", "light/*/app*.png"]
+
+A pattern is a path within ICONS, with no slash at either end. `*` stands for any run of characters
+other than `/`, and nothing else is special. One that matches a folder keeps everything below it, and
+links to folders are followed.
+
+A kept icon is never removed, replaced by a link or left out of a pack, and its set never goes whole.
+Its twins link to it, unless it's in an optional theme. `why` names the first pattern that keeps it:
+
+    light/512/pen.png stays.
+      It's kept by */512.
+
+In a pack, a link has become a separate copy, which is only kept if a pattern matches its own path.
+If a pattern keeps no file, every command but `lookup` names it, changes nothing and exits with 2.
+
 ## The configuration
 It's iconslim.json in the icon folder, or the file named by `--config`. See
 [the demo's](demo/iconslim.json). An icon's path is THEME/FOLDER/NAME.EXTENSION.
@@ -54,6 +73,7 @@ It's iconslim.json in the icon folder, or the file named by `--config`. See
 | `order` | The fallbacks. `["size", "name", "theme"]` tries every size before it shortens the name, and every name before it moves to a parent. Leave out any that the program doesn't use. |
 | `nearby` | Which other sizes come first: `closest` (the default), `larger` or `smaller`. |
 | `max_distance` | If given, the most screen pixels by which a nearby size may differ. |
+| `keep` | If given, the patterns for [files to keep](#keeping-files). |
 
 The exact size and scale come first, along with the scalable folders, and then the nearby sizes, as
 measured in screen pixels (size times scale). A name is shortened at its last dash, from
@@ -65,16 +85,19 @@ may give way to one that only its owner can.
 
 ## What's proved, checked and tested
 **Proved of every plan.** These proofs start from a survey of the folder: which files each lookup
-tries, which file is behind each link, which links lead to each file, and which theme a file is in.
-Making the survey is only tested, apart from telling pictures apart by their whole bytes.
+tries, which file is behind each link, which links lead to each file, which theme a file is in, and
+which files the patterns keep. Making the survey is only tested, apart from telling pictures apart by
+their whole bytes.
 - After each removal, together with all those before it, every lookup shows the picture that it did
   at first, or still nothing.
 - A file or link is only removed after every link that leads to it or through it.
+- No kept icon is removed or replaced by a link, and nor is any that a kept link leads to or through.
 - A new link's target has the same bytes, isn't in an optional theme, and stays a regular file. No
   link that stays leads through a new one. The link's text names the target, when it's read as a
   path. That the system follows it there is only tested.
-- The reason why an icon isn't removed is true: the lookup that's named uses it and would show
-  something else without it, or the link that's named stays and leads to it.
+- That target is a kept icon, if any of the twins is kept and isn't in an optional theme.
+- The reason why an icon isn't removed is true: it's kept, the lookup that's named uses it and would
+  show something else without it, or the link that's named stays and leads to it.
 - So is the reason why it isn't linked: it's a link already, it has no twin among the files that
   lookups try, all those twins are optional, or a link leads to it. Of "it's the copy that the
   others may link to", only that it may be a target is proved, and of "a link would be no smaller",
@@ -83,6 +106,7 @@ Making the survey is only tested, apart from telling pictures apart by their who
 **Proved of every pack.** These start from a survey too, of the copy with no links. Replacing the
 links and sorting icons into sets are only tested.
 - Once all that's left out has gone, every lookup shows the picture that it did, or still nothing.
+- No kept icon is left out.
 - A stand-in is packed, has the same bytes, and answers a lookup that the icon used to. An icon that
   has none was reached by no lookup.
 - The lookup that's named for a packed icon, or for a set, would show something else without it.
@@ -106,8 +130,8 @@ answer changes, if a link dangles, loops or points into an optional theme, or if
 lead straight to a copy. Afterwards, `apply` reads the folder again, and checks the answers and
 looks for bad links once more. `pack` and `plan --pack` compare the answers of the copy, in memory,
 with those of the real folder and its links. They also check that no icon in it could go alone, and
-no set whole. `pack` compares each icon's bytes with the planned ones as it copies it, and at the
-end checks every file's size, time and identity.
+no set whole, apart from kept icons and their sets. `pack` compares each icon's bytes with the
+planned ones as it copies it, and at the end checks every file's size, time and identity.
 
 That audit doesn't use the planner's lookups. It's proved to cover every listed name, theme, size
 and scale, with every set of optional themes missing, so a slip in the planner's lists can't get a
@@ -119,6 +143,9 @@ plan, and not each step.
 - The search order and the survey. They're compared with a separate plain model on random folders,
   and with the real disk on 10,000 icons. The following of links is compared with the real system's
   on 300 random folders, with and without their optional theme.
+- Which files the patterns keep, and that one which keeps none is refused. The matching is compared
+  with the model's. On 300 random folders with links, what Python's `glob` finds is opened after
+  `apply` and in the pack.
 - That a sound plan is made and accepted at all.
 - The printed words, including the stand-ins, the savings and the NO COPY warning. On random
   folders, each sentence about a file is read back and put to the model. The list of emptied folders
@@ -130,8 +157,9 @@ plan, and not each step.
 - That a kill, a power cut or a failing disk during `pack` leaves OUT whole or missing, that the next
   run tidies up and clears nothing of the user's, and that other runs at the same time do no harm.
 
-A plan leaves no icon that could be removed alone, but it isn't always the smallest possible. For
-130,000 icons, planning took 3 seconds and 250 MB, and applying 75,000 changes took 25 seconds. That
-was with 12 folders in a theme. The time grows with the lookups times the folders, and with 192
-folders and 790,000 lookups, planning took 22 seconds. `plan --pack` takes about as long as `plan`,
-and packing 130,000 icons took 12 seconds and 350 MB.
+Apart from the kept ones, a plan leaves no icon that could be removed alone, but it isn't always the
+smallest possible. For 130,000 icons, planning took 3 seconds and 250 MB, and applying 75,000 changes
+took 25 seconds. That was with 12 folders in a theme. The time grows with the lookups times the
+folders, and with 192 folders and 790,000 lookups, planning took 22 seconds. `plan --pack` takes
+about as long as `plan`, and packing 130,000 icons took 12 seconds and 350 MB. A few patterns cost
+nothing noticeable, and 1,000 that each searched every folder added 5 seconds.
