@@ -52,7 +52,8 @@ other than `/`, and nothing else is special. One that matches a folder keeps eve
 links to folders are followed.
 
 A kept icon is never removed, replaced by a link or left out of a pack, and its set never goes whole.
-Its twins link to it, unless it's in an optional theme. `why` names the first pattern that keeps it:
+It's preferred as the copy that its twins link to, unless it's in an optional theme or is a link
+itself. `why` names the first pattern that keeps it:
 
     light/512/pen.png stays.
       It's kept by */512.
