@@ -1,0 +1,54 @@
+# Reviews
+
+## 2027-01-07, of 0f1ba85
+One small bug was found. With no edits during a run, no picture changed and no kept file was lost.
+
+### Bug
+**`apply` doesn't stop if a stand-in that's a link is redrawn or deleted.**
+- Input: themes light and dark (parent light), names pen and nib, size 16, scale 1, folder 16,
+  extension png and order size, name, theme. light/16/nib.png and dark/16/pen.png have the same 100
+  bytes, and light/16/pen.png is a link to nib.png, as an earlier `apply` would leave it. Start
+  `apply` with its output blocked, as by a full socket, so that it waits to write its preview,
+  "remove dark/16/pen.png: light/16/pen.png stands in". Delete light/16/pen.png, or rename a new
+  drawing over it, and then read the output.
+- Right answer: it stops, and dark/16/pen.png stays. NOTES.md says that it stops if the stand-in has
+  been edited, and it does when light/16/pen.png is a regular file.
+- What it did: it removed dark/16/pen.png, so pen in dark now finds nothing, or the new drawing. It
+  then exited with 1, saying that the changes couldn't be confirmed. The bytes remain in nib.png.
+
+### For the owner to decide
+Each of these was seen, and is allowed by README.md and NOTES.md.
+1. A pattern that's added while `apply` runs protects nothing. Adding `"keep": ["*/512"]` after it
+   had planned still lost the only copy of light/512/pen.png, with exit 0. `pack` stops if
+   iconslim.json is edited. Should `apply`?
+2. An edit during `apply` that keeps a file's size and time can cost a picture its last copy. With
+   the stand-in rewritten that way, its twin was removed, and only the final check complained. A
+   link that's added meanwhile can be left dangling in the same way.
+3. Permissions aren't compared. With a kept app.png of mode 600, its twin pen.png, of mode 644,
+   became a link to it, which other users can't open. Nothing warned of that.
+4. A pack can publish what a private folder hid. With light/x.psd linked to a file of mode 644 in a
+   folder of mode 700, everyone can read the copy. An icon folder of mode 700 packs to one of 755.
+5. With dark/512 linked to light/512 and `dark/512` kept, `why` says that light/512/pen.png is kept,
+   but a pack leaves it out (open question 1). The pack still has the bytes in dark/512.
+6. `apply` follows a linked size folder out of the themes. With light/512 linked to
+   vendor/light/512, it removed the master there, though vendor's own iconslim.json kept it. The
+   preview did name the file, with NO COPY.
+
+### What was tried
+- 12,000 random folders on the real disk, against a separate model in Python, with up to five
+  themes, several parents, every set of optional themes, each order, dotted extensions, links and
+  patterns. Answers, kept paths, savings and NO COPY were right, nothing more could go, and a second
+  run found nothing to do.
+- Four themes made from real ones, with 16,485 icons and up to 670 folders each.
+- 48 odd names, as icons, folders, themes and patterns. Configurations that were cut short, piped in
+  or had `keep` twice. OUT spelled in many ways, through links, and beside a user's files in the
+  temporary folder. A 5 GB file, odd dates, hard links and a chain of 40 links.
+- A killed `pack`, four runs at once, `plan` piped into `why`, and files and folders replaced during
+  `apply`. Unreadable files weren't tried, since the review ran as root.
+- Speed, on 132,000 icons: `plan` took 4 s, or 9 s with 20,000 exact patterns, and 51 s with 5,000
+  like `*/*/pen.png`. `why --pack` took 30 s for 40,000 files. Also 96,000 equal icons, as many
+  links, and 14 optional ancestors, each under 3 s. Every distinct picture is held in memory, so
+  1 GB of masters took 1 GB.
+- Four slips at once, in a scratch copy, left all 110 claims proved: `apply` ignoring a failed
+  change, the check for edits doing nothing, the check that OUT is inside ICONS asked backwards, and
+  the audit comparing the folder with itself. So README.md shouldn't call those proved.
