@@ -86,23 +86,23 @@ may give way to one that only its owner can.
 
 ## What's proved, checked and tested
 **Proved of every plan.** These proofs start from a survey of the folder: which files each lookup
-tries, which file is behind each link, which links lead to each file, which theme a file is in, and
-which files the patterns keep. Making the survey is only tested, apart from telling pictures apart by
-their whole bytes.
+tries, where each link leads, which theme a file is in, and which files the patterns keep. Making the
+survey is only tested, apart from telling pictures apart by their whole bytes. Here an *icon* is a
+file or link that a listed lookup tries, and *twins* are icons with the same bytes that aren't links
+and aren't removed.
 - After each removal, together with all those before it, every lookup shows the picture that it did
   at first, or still nothing.
-- A file or link is only removed after every link that leads to it or through it.
+- An icon is only removed after every link that leads to it or through it.
 - No kept icon is removed or replaced by a link, and nor is any that a kept link leads to or through.
-- A new link's target has the same bytes, isn't in an optional theme, and stays a regular file. No
-  link that stays leads through a new one. The link's text names the target, when it's read as a
-  path. That the system follows it there is only tested.
-- That target is a kept icon, if any of the twins is kept and isn't in an optional theme.
-- The reason why an icon isn't removed is true: it's kept, the lookup that's named uses it and would
-  show something else without it, or the link that's named stays and leads to it.
-- So is the reason why it isn't linked: it's a link already, it has no twin among the files that
-  lookups try, all those twins are optional, or a link leads to it. Of "it's the copy that the
-  others may link to", only that it may be a target is proved, and of "a link would be no smaller",
-  only that the twin is one.
+- A new link's target is a twin that isn't in an optional theme, and stays a regular file. If any
+  such twin is kept, the target is a kept one.
+- No link that stays leads through a new one.
+- A new link's text names its target. That the system follows it there is only tested.
+- The reason why an icon isn't removed is true: it's kept, the lookup that's named would show
+  something else without it, or the link that's named stays and leads to it.
+- These reasons why an icon isn't linked are true: it's a link already, it has no twin, it and its
+  twins are all in optional themes, or a link leads to it. The other two are only tested: that it's
+  the copy that the others link to, and that a link would be no smaller.
 
 **Proved of every pack.** These start from a survey too, of the copy with no links. Replacing the
 links and sorting icons into sets are only tested.
@@ -112,33 +112,35 @@ links and sorting icons into sets are only tested.
   has none was reached by no lookup.
 - The lookup that's named for a packed icon, or for a set, would show something else without it.
 
-**Proved of the commands:**
-- `apply` makes the removals and links of the plan that it has just previewed, once each and in
-  order. It asks for each to be durable, makes none after a failure, and only succeeds if it made
-  them all. It writes nothing else but its own temporary links. What the system's calls then do to
-  the disk is only tested.
-- `apply` changes nothing until the preview has been written. Before each change, it checks that
-  neither the icon nor the copy that the change relies on has been edited. Choosing that copy is only
-  tested, and an edit is only noticed by the file's size, time and identity.
-- `pack` only writes by saving one new, durable tree at OUT, after asking the system whether that's
-  inside ICONS. It adds only folders and regular files, under the paths that passed the audit, and
-  prints its report only afterwards. That each gets the right bytes is only tested, and so is what
-  the standard library's save then does to the disk.
+**Proved of the commands.** These are about what the program asks the system to do. What then
+happens on the disk is only tested, and so are the exit codes, and that a failure is reported.
+- `apply` changes nothing until its preview has been written.
+- It makes only that plan's removals and links, in order, and asks for each to be durable. It makes
+  none after one fails. It writes nothing else but its own temporary links.
+- Before each change, it runs a check for edits. That this looks at the right files, and notices an
+  edit, is only tested. It misses one that keeps the file's size, time and identity. If a stand-in
+  is a link, it looks at the file behind that, and misses a change to the link itself.
+- `pack` only writes by saving a new, durable folder at OUT, and prints its report afterwards. It
+  adds only folders and regular files, under the paths that passed the audit below. That each gets
+  the right bytes, and that an OUT inside ICONS is refused, are only tested.
 - `plan`, `why` and `lookup` write no files, with or without `--pack`.
 
-**Checked on every run.** `plan` and `apply` rehearse the whole plan in memory, and refuse it if an
-answer changes, if a link dangles, loops or points into an optional theme, or if a new link doesn't
-lead straight to a copy. Afterwards, `apply` reads the folder again, and checks the answers and
-looks for bad links once more. `pack` and `plan --pack` compare the answers of the copy, in memory,
-with those of the real folder and its links. They also check that no icon in it could go alone, and
-no set whole, apart from kept icons and their sets. `pack` compares each icon's bytes with the
-planned ones as it copies it, and at the end checks every file's size, time and identity.
+**Checked on every run,** by an audit that doesn't use the planner's list of lookups.
+- `plan` and `apply` rehearse the whole plan in memory. They refuse it if an answer changes, if a
+  link dangles, loops or points into an optional theme, or if a new link doesn't lead straight to a
+  copy. That checks the end of the plan, and not each step.
+- Afterwards, `apply` reads the folder again, and checks the answers and the links once more.
+- `pack` and `plan --pack` compare the answers of the copy, in memory, with those of the real folder
+  and its links.
 
-That audit doesn't use the planner's lookups. It's proved to cover every listed name, theme, size
-and scale, with every set of optional themes missing, so a slip in the planner's lists can't get a
-changed answer past it. But it shares the search order and the following of links with the planner,
-and those are only tested, as is its finding of the file in each folder. It checks the end of the
-plan, and not each step.
+The audit's comparison of answers is proved to cover every listed name, theme, size and scale, with
+every set of optional themes missing. The rest of it is only tested: rehearsing the plan, comparing
+the right two folders, and finding the file in each place. It shares the search order and the
+following of links with the planner, so it wouldn't catch a mistake in those.
+
+Planning a pack also checks that no icon in it could go alone, and no set whole, apart from kept
+icons and their sets. `pack` compares each icon's bytes with the planned ones as it copies it, and at
+the end checks every file's size, time and identity.
 
 **Only tested:**
 - The search order and the survey. They're compared with a separate plain model on random folders,
