@@ -52,3 +52,60 @@ Each of these was seen, and is allowed by README.md and NOTES.md.
 - Four slips at once, in a scratch copy, left all 110 claims proved: `apply` ignoring a failed
   change, the check for edits doing nothing, the check that OUT is inside ICONS asked backwards, and
   the audit comparing the folder with itself. So README.md shouldn't call those proved.
+
+## 2027-01-07, of d135cb4
+A second look at the same code, so the bug above is still open. Two more small ones were found, and
+neither changes a picture or loses a file.
+
+### Bugs
+**1. The preview doesn't name an untried icon if its size folder is a link out of the themes.**
+- Input: the theme light, the name pen, size 16, scale 1, folder 16 and extension png. light/16 is a
+  link to ../shared/16, which holds pen.png and pen-red.png. Run `plan`.
+- Right answer: it names pen-red.png under "Left alone". NOTES.md says that the preview names a file
+  that no listed lookup tries, and that links to folders are followed. That list is the only hint,
+  before `apply`, that a name is missing from the configuration.
+- What it did: it printed no such section. Yet `why` says of light/16/pen-red.png "No listed lookup
+  tries it", and `plan --pack` does list it.
+
+**2. A full disk under the output gives exit code 101.**
+- Input: `plan ICONS > /dev/full`, or the same with `why`. Or `apply`, if the disk fills between
+  its preview and its last two lines.
+- Right answer: 1, which README.md gives for work that couldn't be done, and which `pack` gives.
+- What it did: it said "The program couldn't write its standard output", and exited with 101.
+
+### For the owner to decide
+Each of these was seen.
+1. Saving over an icon that `apply` linked can destroy a kept master. With light/16/nib.png linked to
+   the kept light/512/pen.png, `cp new.png light/16/nib.png` overwrote the master. The ticket asks
+   for those links, but README.md doesn't warn of this.
+2. A file that's away during the scan is missed, as it could be during a save or a checkout. With
+   light/512/pen.png moved out and put back before the copying ended, `pack` exited with 0 and OUT
+   lacked it, though `*/512` kept it and its neighbor. NOTES.md says that new files are ignored.
+   Should `pack` list the folder again before it finishes?
+3. An icon that's added during `apply` can change an answer for good. With dark/32/pen.png added
+   after the plan, dark/16/pen.png still went, so pen in dark at 16 shows the new drawing. `apply`
+   exited with 1 afterwards, and the next run found nothing to do. The bytes remain in light.
+4. "Left alone" only names files with a listed extension, though NOTES.md says any file. If svg is
+   left out of `extensions` by mistake, the preview never mentions dark/16/pen.svg.
+5. Piping `apply` into a script that calls `lookup` hangs once the preview outgrows the pipe, since
+   each waits for the other. It worked with 5,000 changes and hung with 25,000. `lookup` says that
+   it's waiting for the lock, and nothing is changed.
+6. If ICONS is a git worktree, its .git is a file, and is packed. It holds a path on the packer's
+   machine, and `git add -A` in OUT then staged the pack's removals in the real worktree.
+
+### What was tried
+- Permissions, in a process that couldn't override them: unreadable icons, other files, folders and
+  .git, read-only folders, a write-only folder above OUT, eight modes and odd umasks. Each either
+  worked or was refused by name. One unreadable folder, such as lost+found, stops even `lookup`.
+- 13,700 runs of `plan`, `apply` and `pack` on the real disk, each with one file system call failing
+  or met by KILL, INT or TERM. No answer changed, OUT was whole or missing, and a second run finished
+  the job. The exception was a false "no such file", which led to items 2 and 3.
+- 2,000 random folders, each edited and slimmed up to three times as its configuration changed, for
+  5,066 runs of `apply` and 3,921 packs. They had nested size folders, links that climb out of other
+  links or leave the themes, empty icons, odd dashes, each `nearby`, and `max_distance`. Answers were
+  read from the disk with optional themes really moved away. All held, `lookup --without` agreed,
+  and a pack of a pack left nothing out.
+- Mistyped configurations, an OUT name of 250 bytes, ICONS named like OUT's temporary folder, a pipe
+  and a socket in .git, and folders 300 deep with only 64 files open.
+- Speed: 512 sizes, 100 optional themes, 20,000 names with one prefix, a name with 100 dashes, sets
+  of 64 icons and 60,000 links to one file. Each took under 4 s and 350 MB.
