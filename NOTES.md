@@ -1,12 +1,5 @@
 # Notes
 
-## Open questions
-1. **If a pattern reaches an icon only through a link to a folder, is it kept under its real name in
-   a pack too?** It isn't, since a pack has a separate copy at each path. With dark/512 linked to
-   light/512, `dark/512` keeps the real files from `apply`, but a pack may leave out light's copies.
-2. **May twins link to a kept file that no lookup tries?** They don't, since it isn't an icon, and no
-   new link points to an unlisted file.
-
 ## Rules that must always hold
 1. Every listed combination of name, theme, size and scale gives the same bytes after the whole
    plan, whichever optional themes are installed. One that found nothing still finds nothing.
@@ -78,7 +71,11 @@
 - A kept link stays a link. The file that it leads to isn't kept by that, so it may be a surprising
   survivor, or be left out of a pack.
 - Twins link to a kept icon even before one that links already lead to, but never to one that's in
-  an optional theme or is a link itself.
+  an optional theme or is a link itself. Nor do they link to a kept file that no lookup tries, since
+  that isn't an icon.
+- An icon that a pattern only reaches through a link to a folder isn't kept under its real name in a
+  pack, which has a separate copy at each path. With dark/512 linked to light/512, `dark/512` keeps
+  the real files from `apply`, but a pack may leave out light's copies.
 
 ### Packs
 - A pack is planned, counted and named as if every link had been replaced by a copy of what it leads
