@@ -20,6 +20,8 @@
 10. The stand-ins, savings and reasons that are given for a pack are true.
 11. Every kept path opens with the same bytes after `apply`, and in every pack.
 12. An icon that isn't kept still goes whenever it safely could go alone.
+13. Within README.md's limits, `apply` makes no change once its configuration, or what that change
+    relies on, has been edited.
 
 ## Other rules
 - No new link points to a file in an optional theme, even from beside it. A link that's there
@@ -57,6 +59,9 @@
 - `apply` plans afresh. It stops if a file that it's about to change has been edited since then, or
   the copy that the change relies on has: the link's target, the stand-in, or else another icon that
   stays. An edit in the instant between that check and the change isn't noticed.
+- If the configuration that `apply` read is edited, replaced or deleted, it makes no further change,
+  names the file and exits with 1, even if no change was left to make. Saving the same text again
+  counts. One that's piped in isn't checked.
 - An interrupted `apply` may leave a link named .iconslim-draft, which the next one removes. A
   regular file of that name is never removed, and stops `apply` from making links beside it.
 
@@ -95,8 +100,9 @@
   do `plan --pack` and `why --pack`, though `why` doesn't open the files that aren't icons.
 - A name like its own temporary folder's can't be copied either, which only `pack` notices.
 - A pack is refused if it would show an icon that took more than 40 links to reach.
-- `pack` stops if any file that it scanned is edited or removed before the copying ends. For all but
-  the packed icons, an edit that keeps the size and time isn't noticed. New files are ignored.
+- `pack` stops if its configuration, or any file that it scanned, is edited or removed before the
+  copying ends. For all but the packed icons, an edit that keeps the size and time isn't noticed. New
+  files are ignored.
 - A failure leaves no OUT, unless only the printing failed. So if OUT is complete and the disk then
   fails to confirm its name, `pack` warns and succeeds.
 - A kill may leave .partial-tree-of-OUT beside OUT. The next `pack` to that OUT clears it away, even

@@ -4,6 +4,7 @@ import io
 import system
 import ./audit { Approved }
 import ./config { Config }
+import ./config_file { ConfigFile }
 import ./flat { Flat }
 import ./losses
 import ./plan { Change, Plan }
@@ -71,11 +72,18 @@ pub fn find_losses(folder: io.Folder, survey: Survey, plan: Plan) -> Set<Picture
 // Each change is durable before the next begins, since a removal may only be safe after an earlier
 // one. The sync at the start covers the last change of a run that was killed. `spares` is
 // from `Plan.spares`.
-pub fn apply(folder: io.Folder, scan: Scan, approved: Approved, spares: Map<Text, Text>) {
+pub fn apply(
+  folder: io.Folder,
+  scan: Scan,
+  approved: Approved,
+  spares: Map<Text, Text>,
+  source: ConfigFile,
+) {
   // The approved changes are made once each and in order, and none follows a failure.
-  claim before make(_, _, change, spare) {
+  claim before make(_, _, change, spare, checked) {
     approved.changes.get(make.calls.size) == change
       and spare == spares.get(change.path())
+      and identical(checked, source)
       and make never failed
       and io.Folder.sync_tree returned _
   }
@@ -85,15 +93,16 @@ pub fn apply(folder: io.Folder, scan: Scan, approved: Approved, spares: Map<Text
   }
 
   // Nothing else is written, apart from clearing away old drafts.
-  claim never uses files except [make, remove_draft, io.Folder.sync_tree]
+  claim never uses files except [files.read, make, remove_draft, io.Folder.sync_tree]
   claim before remove_draft(_, draft) { scan.drafts.has(draft) }
 
   var done: Size = 0
   {
+    source.check_unchanged(folder)
     for draft in scan.drafts { remove_draft(folder, draft) }
     folder.sync_tree()
     for change in approved.changes {
-      make(folder, scan, change, spares.get(change.path()))
+      make(folder, scan, change, spares.get(change.path()), source)
       done += 1
     }
   } catch cause {
@@ -108,7 +117,7 @@ fn remove_draft(folder: io.Folder, draft: Str) {
   folder.remove(draft)
 }
 
-fn make(folder: io.Folder, scan: Scan, change: Change, spare: Text?) {
+fn make(folder: io.Folder, scan: Scan, change: Change, spare: Text?, source: ConfigFile) {
   claim never uses files except [
     files.read,
     io.Folder.remove,
@@ -117,7 +126,7 @@ fn make(folder: io.Folder, scan: Scan, change: Change, spare: Text?) {
   ]
   claim before io.Folder.remove(_, removed, durable) {
     durable and match change {
-      :remove(path) => removed == path and is_checked(path, spare)
+      :remove(path) => removed == path and is_checked(path, spare, source)
       :link(path, _) => removed == draft_beside(path)
     }
   }
@@ -132,7 +141,7 @@ fn make(folder: io.Folder, scan: Scan, change: Change, spare: Text?) {
       and durable
       and into is none
       and file_details.make_symlink_below(at: from) returned _
-      and is_checked(path, spare)
+      and is_checked(path, spare, source)
   }
 
   claim if succeeds {
@@ -145,6 +154,7 @@ fn make(folder: io.Folder, scan: Scan, change: Change, spare: Text?) {
   match change {
     :remove(path) => {
       if spare is some(file) { check_unchanged(folder, scan, file) }
+      source.check_unchanged(folder)
       check_unchanged(folder, scan, path)
       folder.remove(path)
     }
@@ -153,6 +163,7 @@ fn make(folder: io.Folder, scan: Scan, change: Change, spare: Text?) {
       file_details.make_symlink_below(folder, draft, target)
       {
         if spare is some(file) { check_unchanged(folder, scan, file) }
+        source.check_unchanged(folder)
         check_unchanged(folder, scan, path)
         folder.rename(draft, path)
       } catch cause {
@@ -163,12 +174,14 @@ fn make(folder: io.Folder, scan: Scan, change: Change, spare: Text?) {
   }
 }
 
-// Neither the icon nor the file that keeps its picture has been edited since the scan.
-spec fn is_checked(path: Text, spare: Text?) -> Bool {
-  check_unchanged(path: path) returned _ and match spare {
-    some(file) => check_unchanged(path: file) returned _
-    none => true
-  }
+// The configuration, the icon and the file that keeps its picture have been checked for edits.
+spec fn is_checked(path: Text, spare: Text?, source: ConfigFile) -> Bool {
+  ConfigFile.check_unchanged(source) returned _
+    and check_unchanged(path: path) returned _
+    and match spare {
+      some(file) => check_unchanged(path: file) returned _
+      none => true
+    }
 }
 
 // Editors don't take our lock, so someone may have saved a new drawing here since the scan.

@@ -1,3 +1,4 @@
+import json
 import random
 import system { FakeDisk }
 import ./audit
@@ -25,13 +26,15 @@ fn slim(meanwhile: fn(io.Folder) fails io.Error) {
 }
 
 fn slim_folder(folder: io.Folder, config: Config, meanwhile: fn(io.Folder) fails io.Error) {
+  folder.save("iconslim.json", json.encode(config))
+  source = config_file.read(folder, none)
   found = scan(folder)
   var gallery = Gallery.new()
   survey = read_survey(folder, found, config, edit gallery)
   plan = plan.make(survey)
   approved = audit.approve(survey, plan.changes(survey))
   meanwhile(folder)
-  apply(folder, found, approved, plan.spares(survey))
+  apply(folder, found, approved, plan.spares(survey), source)
 }
 
 test "a drawing that's saved after the scan isn't removed or replaced" {

@@ -9,6 +9,7 @@ import ./answers
 import ./audit
 import ./catalog { Request }
 import ./config { Config, Measure }
+import ./config_file { ConfigFile }
 import ./disk
 import ./explain
 import ./flat { Flat }
@@ -61,16 +62,18 @@ claim never uses files except [
 ]
 
 // What it's given are the changes of a plan that was made for this scan, and has been previewed.
-claim before disk.apply(_, scan, approved, spares) {
-  any disk.read_survey(_, scanned, _, _) returned surveyed {
-    identical(scanned, scan) and any plan.make(planned_for) returned made {
-      identical(planned_for, surveyed)
-        and approved.changes == made.changes(surveyed)
-        and spares == made.spares(surveyed)
-        and any report.preview(_, previewed, _) returned lines {
-          previewed == made and print_now(lines) returned _
-        }
-    }
+claim before disk.apply(_, scan, approved, spares, source) {
+  any disk.read_survey(_, scanned, config, _) returned surveyed {
+    identical(scanned, scan)
+      and identical(config, source.config)
+      and any plan.make(planned_for) returned made {
+        identical(planned_for, surveyed)
+          and approved.changes == made.changes(surveyed)
+          and spares == made.spares(surveyed)
+          and any report.preview(_, previewed, _) returned lines {
+            previewed == made and print_now(lines) returned _
+          }
+      }
   }
 }
 
@@ -89,22 +92,20 @@ claim before output.fill(_, _, scan, approved, _) {
 
 data BadArgument { message: Text }
 
-fn read_config(folder: io.Folder, named: cli.File?) -> Config {
-  config.parse(
-    if named is some(file) { io.read(file.path()) } else { folder.read("iconslim.json") }
-  )
+fn read_config(folder: io.Folder, named: cli.File?) -> ConfigFile {
+  config_file.read(folder, named?.path())
 }
 
 // The gallery holds every picture's bytes, so it's dropped before planning begins.
 fn read_survey(options: Options, folder: io.Folder) -> Survey {
-  config = read_config(folder, options.config)
+  config = read_config(folder, options.config).config
   var gallery = Gallery.new()
   disk.read_survey(folder, disk.scan(folder), config, edit gallery)
 }
 
 // The same goes for this gallery.
 fn read_flat(options: Options, folder: io.Folder) -> (disk.Scan, Flat) {
-  config = read_config(folder, options.config)
+  config = read_config(folder, options.config).config
   scan = disk.scan(folder)
   var gallery = Gallery.new()
   whole = disk.read_flat(folder, scan, config, edit gallery)
@@ -138,25 +139,27 @@ fn preview_pack(options: Options, icons: Path) {
 
 fn apply(options: Options, icons: Path) {
   claim if succeeds {
-    after disk.apply(_, _, _, _) returned _ { audit.compare returned _ }
+    after disk.apply(_, _, _, _, _) returned _ { audit.compare returned _ }
   }
 
   folder = io.Folder.open_to_edit(icons)
   _lock = folder.lock()
-  config = read_config(folder, options.config)
+  source = read_config(folder, options.config)
+  config = source.config
   scan = disk.scan(folder)
   var gallery = Gallery.new()
   before = disk.read_survey(folder, scan, config, edit gallery)
   plan = plan.make(before)
   approved = audit.approve(before, plan.changes(before))
   print_now(report.preview(before, plan, disk.find_losses(folder, before, plan)))
-  disk.apply(folder, scan, approved, plan.spares(before))
+  disk.apply(folder, scan, approved, plan.spares(before), source)
 
   // This catches a disk that doesn't behave as the rehearsal did, or an edit made meanwhile.
   // The patterns aren't matched again, since a mistyped one promises that nothing has changed.
   {
     after = disk.read_survey(folder, disk.scan(folder), Config { ..config, keep: [] }, edit gallery)
     audit.compare(before, after)
+    source.check_unchanged(folder)
   } catch e {
     Log.line("iconslim: the changes were made, but they couldn't be confirmed")
     fail e
@@ -172,14 +175,16 @@ fn write_pack(options: Options, icons: Path, out: Path) {
   _lock = folder.lock(shared: true)
   var lines = List<Text>()
   output.create(out, icons, tree => {
-    // The scan comes first, so that any edit of the configuration after it's been read is noticed.
     scan = disk.scan(folder)
+    source = read_config(folder, options.config)
     var gallery = Gallery.new()
-    whole = disk.read_flat(folder, scan, read_config(folder, options.config), edit gallery)
+    whole = disk.read_flat(folder, scan, source.config, edit gallery)
     pack = packing.make(whole.survey)
     approved = audit.approve_pack(scan.tree, whole, pack.left_out)
     lines = report.of_pack(whole.survey, pack, is_done: true)
-    output.fill(edit tree, folder, scan, approved, gallery)
+    added = output.fill(edit tree, folder, scan, approved, gallery)
+    source.check_unchanged(folder)
+    added
   })
 
   print_now(lines)
@@ -204,7 +209,7 @@ fn say_why_in_pack(options: Options, icons: Path, files: [Text]) {
 fn look_up(options: Options, icons: Path, name: Str, wanted: Wanted) {
   folder = io.Folder.open_to_read(icons)
   _lock = folder.lock(shared: true)
-  config = read_config(folder, options.config)
+  config = read_config(folder, options.config).config
   if not config.themes.has(wanted.theme) {
     fail BadArgument { message: "there's no theme {wanted.theme}" }
   }
