@@ -64,6 +64,19 @@ test "a copy stays if the file that was to take its place is redrawn or deleted 
   expect icons.read_text("dark/16/{name}") == drawing
 }
 
+test "a copy stays if its stand-in is a link that's redrawn or deleted after the scan" {
+  icons = io.Folder.open_to_edit("icons")
+  for path in ["light/16/nib.png", "dark/16/edit.png"] { icons.save(path, "a pencil") }
+  file_details.make_symlink_below(icons, "light/16/edit.png", "nib.png")
+  is_deleted = each(false, true)
+  expect slim(folder => {
+    folder.remove("light/16/edit.png")
+    if not is_deleted { folder.save("light/16/edit.png", "a new drawing") }
+  }) fails Stopped { cause: io.Error { reason: :changed, .. }, .. }
+
+  expect icons.read_text("dark/16/edit.png") == "a pencil"
+}
+
 test "a draft from an interrupted run is cleared away, even if it dangles by now" {
   folder = io.Folder.open_to_edit("icons")
   file_details.make_symlink_below(folder, "dark/16/.iconslim-draft", "gone.png")

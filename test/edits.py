@@ -98,3 +98,14 @@ make_icons(WITH_MASTER)
 with open("slim.json") as file:
     assert apply(lambda: None, "--config", "/dev/stdin", stdin=file) == (0, "")
 assert not os.path.exists(MASTER)
+
+# Dark's pen was to go, since light's link stands in. Each of these links is on the way to the copy.
+for link in ["icons/light/16", "icons/shared/pen.png", "icons/art", "icons/drawn/pen.png"]:
+    for edit in [replace, lambda path, _: os.remove(path)]:
+        make_icons({"shared/nib.png": "a", "drawn/nib.png": "a", "dark/16/pen.png": "a"})
+        os.mkdir("icons/light")
+        os.symlink("../shared", "icons/light/16")
+        os.symlink("../art/pen.png", "icons/shared/pen.png")
+        os.symlink("drawn", "icons/art")
+        os.symlink("nib.png", "icons/drawn/pen.png")
+        expect_stop(apply(lambda: edit(link, "a new drawing")), link, "icons/dark/16/pen.png")
