@@ -136,3 +136,35 @@ test "whichever files are edited after the scan, apply destroys no picture in us
 
   expect pictures_in(folder).has_all(in_use.intersection(left_by_editor))
 }
+
+// What each listed lookup shows on the disk, with each set of optional themes missing.
+fn answers_in(folder: io.Folder, config: Config) -> List<Text?> {
+  var world = World { config, files: Map(), links: Map() }
+  for path, node in scan(folder).tree.nodes {
+    if node is :file(_) { world.files[path] = folder.read_text(path) }
+    if node is :link(target) { world.links[path] = target }
+  }
+
+  model.queries(config).map(query => world.show(model.paths_tried(config, query), query.missing))
+}
+
+test "whichever file or link is edited after the scan, apply changes no answer after that" (
+  seed: u64,
+) {
+  set_time_limit(120s)
+  world = if seed % 4 == 0 { model.random_lineage(seed) } else { model.random_world(seed) }
+  var rng = random.new(seed), left_by_editor = List<Text?>()
+  paths = if seed % 4 == 1 { world.links.keys() } else { world.files.keys() + world.links.keys() }
+  folder = world.save()
+  slim_folder(folder, world.config, _ => {
+    for _ in 0..1 + rng.below(2) {
+      path = rng.choice(paths) else break
+      folder.remove(path)
+      if rng.below(2) == 0 { folder.save(path, "a new drawing") }
+    }
+
+    left_by_editor = answers_in(folder, world.config)
+  }) catch Stopped { cause: io.Error { reason: :changed, .. }, .. } {}
+
+  expect answers_in(folder, world.config) == left_by_editor
+}
