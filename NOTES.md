@@ -56,9 +56,11 @@
 - Savings count the bytes in files and in links' targets, and not disk blocks. Hard links count as
   separate copies.
 - `apply` changes nothing if it can't write its preview.
-- `apply` plans afresh. It stops if a file that it's about to change has been edited since then, or
-  the copy that the change relies on has: the link's target, the stand-in, or else another icon that
-  stays. An edit in the instant between that check and the change isn't noticed.
+- `apply` plans afresh. It stops before a change if that icon has been edited since then, or a copy
+  that the change relies on has: the link's target, the stand-in, or else another icon that stays. A
+  removal also relies, for each lookup that tries the icon, on one that hides it or answers in its
+  place. The links on the way to any of these count too, including every link by which a lookup
+  reaches its folder.
 - If the configuration that `apply` read is edited, replaced or deleted, it makes no further change,
   names the file and exits with 1, even if no change was left to make. Saving the same text again
   counts. One that's piped in isn't checked.

@@ -22,6 +22,11 @@ A plan is only as good as its model of your program, so compare a few answers fr
 real ones first. Combinations that aren't listed may change. `apply` has no undo, so commit before
 you run it. If it's interrupted, run it again.
 
+`apply` stops before a change if the configuration has been edited since it was read, or if what
+that change relies on has, such as a stand-in or a link on the way to one. It may not notice a new
+file or link, an edit that keeps a file's size and time, or one in the instant between its check and
+the change.
+
 It exits with 0 on success, 1 if the work couldn't be done, and 2 for a mistake in the arguments or
 the configuration.
 
@@ -117,9 +122,9 @@ happens on the disk is only tested, and so are the exit codes, and that a failur
 - `apply` changes nothing until its preview has been written.
 - It makes only that plan's removals and links, in order, and asks for each to be durable. It makes
   none after one fails. It writes nothing else but its own temporary links.
-- Before each change, it runs a check for edits. That this looks at the right files, and notices an
-  edit, is only tested. It misses one that keeps the file's size, time and identity. If a stand-in
-  is a link, it looks at the file behind that, and misses a change to the link itself.
+- Before each change, it runs a check for edits on the icon, on the configuration that the plan was
+  made from, and on each path that the change was found to rely on. Finding those paths, and that
+  the check notices an edit, are only tested.
 - `pack` only writes by saving a new, durable folder at OUT, and prints its report afterwards. It
   adds only folders and regular files, under the paths that passed the audit below. That each gets
   the right bytes, and that an OUT inside ICONS is refused, are only tested.
@@ -155,7 +160,9 @@ the end checks every file's size, time and identity.
   is tried by dropping the other empty ones, as git would. The count of lookups only has examples.
 - That a kill, a power cut or a failing disk during `apply` changes no picture, that another run
   finishes the job, and that two runs at once take turns.
-- That edits made between planning and the changes don't lead `apply` to destroy a picture in use.
+- That edits made between planning and the changes don't lead `apply` to destroy a picture in use,
+  or to change what any lookup shows after them. Files and links are edited in random folders, and
+  the configuration before each file operation in turn.
 - That a pack has all the other files. It's compared with the system's `cp -rL` on those 300 folders.
 - That a kill, a power cut or a failing disk during `pack` leaves OUT whole or missing, that the next
   run tidies up and clears nothing of the user's, and that other runs at the same time do no harm.

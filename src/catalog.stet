@@ -24,6 +24,7 @@ pub data Catalog {
   requests: List<Request>,
   icons: List<Icon>,
   searches: List<List<IconId>>,
+  linked_folders: Map<Text, List<Text>>,  // by a real folder, the searched paths that link to it
 }
 
 // Why it's not known what the lookups give. Each problem is a sentence for the user.
@@ -31,6 +32,11 @@ pub data Unusable { problems: List<Text> }
 
 pub fn Catalog.lookup(self, search: Size) -> Lookup {
   Lookup { name: @names[search / @requests.size], request: @requests[search % @requests.size] }
+}
+
+// Returns the other paths by which lookups reach an icon's folder, such as a dark/16 that's a link.
+pub fn Catalog.linked_folders_of(self, id: IconId) -> List<Text> {
+  @linked_folders.get(trees.parent(@icons[id].path)) else []
 }
 
 // Builds the catalog of every listed combination.
@@ -93,7 +99,8 @@ pub fn build(config: Config, tree: Tree, names: [Text], requests: [Request]) -> 
     }
   }
 
-  Catalog { names, requests, icons: take finder.icons, searches }
+  linked_folders = finder.linked_folders(config)
+  Catalog { names, requests, icons: take finder.icons, searches, linked_folders }
 }
 
 pub fn check_usable(config: Config, tree: Tree) {
@@ -142,6 +149,20 @@ fn Finder.new(config: Config, tree: Tree, routes: [List<Place>]) -> Finder {
       })
     }),
   }
+}
+
+fn Finder.linked_folders(self, config: Config) -> Map<Text, List<Text>> {
+  var linked = Map<Text, List<Text>>()
+  for at, theme in config.themes.keys() {
+    for index, folder in config.folders {
+      path = "{theme}/{folder.path}"
+      if @real_folders[at][index] is some(real) and real != path {
+        linked.get_or_insert(real, []).push(path)
+      }
+    }
+  }
+
+  linked
 }
 
 // Returns the icons in each place, by its name, theme and folder.

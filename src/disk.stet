@@ -9,6 +9,7 @@ import ./flat { Flat }
 import ./losses
 import ./plan { Change, Plan }
 import ./pruning { Picture }
+import ./supports { Supports }
 import ./survey { Gallery, Survey }
 import ./tree { Node, Tree }
 
@@ -70,19 +71,19 @@ pub fn find_losses(folder: io.Folder, survey: Survey, plan: Plan) -> Set<Picture
 }
 
 // Each change is durable before the next begins, since a removal may only be safe after an earlier
-// one. The sync at the start covers the last change of a run that was killed. `spares` is
-// from `Plan.spares`.
+// one. The sync at the start covers the last change of a run that was killed.
 pub fn apply(
   folder: io.Folder,
   scan: Scan,
   approved: Approved,
-  spares: Map<Text, Text>,
+  supports: Supports,
   source: ConfigFile,
 ) {
   // The approved changes are made once each and in order, and none follows a failure.
-  claim before make(_, _, change, spare, checked) {
+  claim before make(_, _, change, relied_on, checked) {
     approved.changes.get(make.calls.size) == change
-      and spare == spares.get(change.path())
+      and supports.get(change.path()) is some(paths)
+      and relied_on == paths
       and identical(checked, source)
       and make never failed
       and io.Folder.sync_tree returned _
@@ -102,7 +103,7 @@ pub fn apply(
     for draft in scan.drafts { remove_draft(folder, draft) }
     folder.sync_tree()
     for change in approved.changes {
-      make(folder, scan, change, spares.get(change.path()), source)
+      make(folder, scan, change, supports[change.path()], source)
       done += 1
     }
   } catch cause {
@@ -117,7 +118,7 @@ fn remove_draft(folder: io.Folder, draft: Str) {
   folder.remove(draft)
 }
 
-fn make(folder: io.Folder, scan: Scan, change: Change, spare: Text?, source: ConfigFile) {
+fn make(folder: io.Folder, scan: Scan, change: Change, relied_on: [Text], source: ConfigFile) {
   claim never uses files except [
     files.read,
     io.Folder.remove,
@@ -126,7 +127,7 @@ fn make(folder: io.Folder, scan: Scan, change: Change, spare: Text?, source: Con
   ]
   claim before io.Folder.remove(_, removed, durable) {
     durable and match change {
-      :remove(path) => removed == path and is_checked(path, spare, source)
+      :remove(path) => removed == path and is_checked(path, relied_on, source)
       :link(path, _) => removed == draft_beside(path)
     }
   }
@@ -141,7 +142,7 @@ fn make(folder: io.Folder, scan: Scan, change: Change, spare: Text?, source: Con
       and durable
       and into is none
       and file_details.make_symlink_below(at: from) returned _
-      and is_checked(path, spare, source)
+      and is_checked(path, relied_on, source)
   }
 
   claim if succeeds {
@@ -153,7 +154,7 @@ fn make(folder: io.Folder, scan: Scan, change: Change, spare: Text?, source: Con
 
   match change {
     :remove(path) => {
-      if spare is some(file) { check_unchanged(folder, scan, file) }
+      for support in relied_on { check_unchanged(folder, scan, support) }
       source.check_unchanged(folder)
       check_unchanged(folder, scan, path)
       folder.remove(path)
@@ -162,7 +163,7 @@ fn make(folder: io.Folder, scan: Scan, change: Change, spare: Text?, source: Con
       draft = draft_beside(path)
       file_details.make_symlink_below(folder, draft, target)
       {
-        if spare is some(file) { check_unchanged(folder, scan, file) }
+        for support in relied_on { check_unchanged(folder, scan, support) }
         source.check_unchanged(folder)
         check_unchanged(folder, scan, path)
         folder.rename(draft, path)
@@ -174,19 +175,25 @@ fn make(folder: io.Folder, scan: Scan, change: Change, spare: Text?, source: Con
   }
 }
 
-// The configuration, the icon and the file that keeps its picture have been checked for edits.
-spec fn is_checked(path: Text, spare: Text?, source: ConfigFile) -> Bool {
+// The configuration, the icon and all that its change relies on have been checked for edits.
+spec fn is_checked(path: Text, relied_on: [Text], source: ConfigFile) -> Bool {
   ConfigFile.check_unchanged(source) returned _
     and check_unchanged(path: path) returned _
-    and match spare {
-      some(file) => check_unchanged(path: file) returned _
-      none => true
-    }
+    and every support in relied_on { check_unchanged(path: support) returned _ }
 }
 
 // Editors don't take our lock, so someone may have saved a new drawing here since the scan.
 pub fn check_unchanged(folder: io.Folder, scan: Scan, path: Str) {
-  if folder.stat(path) != scan.stats.get(path) { fail folder.error(path, :changed) }
+  now = folder.stat(path)
+
+  // Our own changes alter a folder's time and size, so it only has to be there still.
+  is_same = if scan.tree.is_folder(path) {
+    now?.kind == :folder
+  } else {
+    now == scan.stats.get(path)
+  }
+
+  if not is_same { fail folder.error(path, :changed) }
 }
 
 fn draft_beside(path: Str) -> Text { tree.join(tree.parent(path), draft_name) }

@@ -34,7 +34,7 @@ fn slim_folder(folder: io.Folder, config: Config, meanwhile: fn(io.Folder) fails
   plan = plan.make(survey)
   approved = audit.approve(survey, plan.changes(survey))
   meanwhile(folder)
-  apply(folder, found, approved, plan.spares(survey), source)
+  apply(folder, found, approved, supports.find(survey, plan), source)
 }
 
 test "a drawing that's saved after the scan isn't removed or replaced" {

@@ -18,6 +18,7 @@ import ./output
 import ./packing
 import ./plan
 import ./report
+import ./supports
 import ./survey { Gallery, Survey }
 
 // Removes or links redundant icons, without changing what any listed lookup shows.
@@ -62,14 +63,14 @@ claim never uses files except [
 ]
 
 // What it's given are the changes of a plan that was made for this scan, and has been previewed.
-claim before disk.apply(_, scan, approved, spares, source) {
+claim before disk.apply(_, scan, approved, relied_on, source) {
   any disk.read_survey(_, scanned, config, _) returned surveyed {
     identical(scanned, scan)
       and identical(config, source.config)
       and any plan.make(planned_for) returned made {
         identical(planned_for, surveyed)
           and approved.changes == made.changes(surveyed)
-          and spares == made.spares(surveyed)
+          and relied_on == supports.find(surveyed, made)
           and any report.preview(_, previewed, _) returned lines {
             previewed == made and print_now(lines) returned _
           }
@@ -152,7 +153,7 @@ fn apply(options: Options, icons: Path) {
   plan = plan.make(before)
   approved = audit.approve(before, plan.changes(before))
   print_now(report.preview(before, plan, disk.find_losses(folder, before, plan)))
-  disk.apply(folder, scan, approved, plan.spares(before), source)
+  disk.apply(folder, scan, approved, supports.find(before, plan), source)
 
   // This catches a disk that doesn't behave as the rehearsal did, or an edit made meanwhile.
   // The patterns aren't matched again, since a mistyped one promises that nothing has changed.

@@ -50,22 +50,6 @@ pub fn Plan.changes(self, survey: Survey) -> List<Change> {
   removals + links
 }
 
-// By the path of each icon that changes, the regular file that has its picture at that moment, and
-// so makes the change safe. An icon has none if no other that stays has its picture.
-pub fn Plan.spares(self, survey: Survey) -> Map<Text, Text> {
-  staying = survey.ids().filter(id => @fates[id] is not :removed(_))
-  by_picture = Map.of(staying, id => (survey.pictures[id], id))
-  Map.of_pairs(@steps().filter_map(id => {
-    spare = try match @fates[id] {
-      :removed(stand_in) => stand_in else by_picture.get(survey.pictures[id])
-      :linked(_, target) => some(target)
-      :stays(_, _) | :kept(_) => panic("a step changes its icon")
-    }
-
-    some((copy survey.path(id), survey.catalog.icons[spare].file))
-  }))
-}
-
 spec fn Fate.is_true(self, survey: Survey, removals: [IconId], id: IconId) -> Bool {
   match self {
     :removed(_) => removals.has(id)

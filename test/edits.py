@@ -109,3 +109,17 @@ for link in ["icons/light/16", "icons/shared/pen.png", "icons/art", "icons/drawn
         os.symlink("drawn", "icons/art")
         os.symlink("nib.png", "icons/drawn/pen.png")
         expect_stop(apply(lambda: edit(link, "a new drawing")), link, "icons/dark/16/pen.png")
+
+
+def make_detour():
+    make_icons({"light/16/nib.png": "a", "dark/16/pen.png": "a"})
+    os.mkdir("icons/light/old")
+    os.symlink("../old/../16/nib.png", "icons/light/16/pen.png")
+
+
+# A folder that the link only passes through may be filled, but not removed.
+make_detour()
+expect_stop(apply(lambda: os.rmdir("icons/light/old")), "light/old", "icons/dark/16/pen.png")
+make_detour()
+assert apply(lambda: write("icons/light/old/notes", "new")) == (0, "")
+assert not os.path.exists("icons/dark/16/pen.png")
