@@ -718,3 +718,65 @@ test "if a master is kept before the copying ends, there's no pack without it" w
     }
   })
 }
+
+// The icon folder is a git worktree, and light is a submodule.
+fn with_worktree(patterns: Str, scene: fn()) {
+  scenarios.run(main, autostart: false, () => {
+    keep(patterns, masters_config)
+    for theme in ["light", "dark"] { draw("{theme}/16/pen.png", "a") }
+    write_file("icons/dark/index.theme", "dark\n")
+    write_file("icons/.git", "gitdir: ../repo/.git/worktrees/icons\n")
+    write_file("icons/light/.git", "gitdir: ../../repo/.git/modules/light\n")
+    scene()
+  })
+}
+
+test "a file named .git isn't packed or explained, though similar names are" with scenarios {
+  with_worktree(`"light"`, () => {
+    write_file("icons/.gitignore", "*.bak\n")
+    write_file("icons/light/old.git", "notes\n")
+    expect run_command("pack icons out") == printed([
+      "Left out:",
+      "  dark/16/pen.png: light/16/pen.png stands in",
+      "",
+      "Checked 2 lookups, of which 0 found nothing. No answer changes.",
+      "Packed 1 of 2 icons, saving 100 of 200 bytes (50%).",
+    ])
+    expect contents_of("out").filter(entry => entry.contains(".git"))
+      == [".gitignore: *.bak", "light/old.git: notes"]
+    for folder in ["out", "icons", "icons --pack"] {
+      for path in [".git", "light/.git"] {
+        expect run_command("why {folder} {path}")
+          == refused(2, "the icon folder has no file {path}")
+      }
+
+      expect run_command("why {folder} .gitignore light/old.git") == printed([
+        ".gitignore is left alone.",
+        "  No listed lookup tries it.",
+        "light/old.git is left alone.",
+        "  No listed lookup tries it.",
+      ])
+    }
+  })
+}
+
+test "a pattern that only matches a file named .git keeps no file" with scenarios {
+  with_worktree(`"*/.git"`, () => {
+    expect run_command("apply icons") == refused(2, keeps_no_file("*/.git"))
+  })
+}
+
+test "apply leaves files named .git where they are" with scenarios {
+  with_worktree("", () => {
+    write_file("slim.json", masters_config)
+    remove_file("icons/iconslim.json")
+    expect run_command("apply icons --config slim.json") == printed([
+      "Changes:",
+      "  remove dark/16/pen.png: light/16/pen.png stands in",
+      "",
+      "Checked 2 lookups, of which 0 found nothing. No answer changes.",
+      "Removed 1 of 2 icons and linked 0, saving 100 of 200 bytes (50%).",
+    ])
+    expect exists(".git") and exists("light/.git")
+  })
+}
