@@ -91,6 +91,11 @@ claim before output.fill(_, _, scan, approved, _) {
   }
 }
 
+// Git would take anything of this name for the pack's repository, or for the way to one.
+claim before output.fill(_, _, _, approved, _) {
+  every path, _ in approved.sources { path != ".git" and not path.ends_with("/.git") }
+}
+
 data BadArgument { message: Text }
 
 fn read_config(folder: io.Folder, named: cli.File?) -> ConfigFile {

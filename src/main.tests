@@ -780,3 +780,40 @@ test "apply leaves files named .git where they are" with scenarios {
     expect exists(".git") and exists("light/.git")
   })
 }
+
+table GitKind    | target: Str? {
+  file           | none
+  unreadable     | none
+  link_to_file   | "../dark/index.theme"
+  link_to_folder | "../dark"
+  dangling_link  | "gone"
+}
+
+test "whatever is named .git, every command treats it as it does such a folder" with scenarios {
+  set_time_limit(120s)
+  kind = each(GitKind.all)
+  patterns = each("", `"art"`, `"*/.git"`)
+  with_master(patterns, () => {
+    commands = ["plan icons", "plan icons --pack", "why icons art/.git", "pack icons out"]
+    write_file("icons/art/.git/HEAD", "main")
+    expected = commands.map(command => run_command(command))
+    packed = if expected[3].exit_code == 0 { contents_of("out") } else { [] }
+    main_host().run_function(() => {
+      {
+        io.remove_tree("out")
+        io.remove_tree("icons/art/.git")
+        if kind.target is some(target) {
+          file_details.make_symlink_below(io.Folder.open_to_edit("icons"), "art/.git", target)
+        } else {
+          io.save("icons/art/.git", "m".repeat(300))  // This is no copy of the master.
+          if kind == :unreadable { file_details.chmod("icons/art/.git", 0) }
+        }
+      } catch e {
+        panic("{e}")
+      }
+    })
+
+    expect commands.map(command => run_command(command)) == expected
+    if names_here().has("out") { expect contents_of("out") == packed }
+  })
+}

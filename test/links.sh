@@ -80,10 +80,13 @@ test ! -e .partial-tree-of-packed
 # A pack has odd names, empty folders and large files just as they were, but no links.
 mkdir -p "icons/art/$(printf 'new\nline')" "icons/art/$(printf 'a/%.0s' $(seq 200))"
 head -c 3000000 /dev/urandom > icons/art/master.psd
+ln -s "$PWD" icons/art/.git
+mkfifo icons/art/a/.git
 expect_exit 0 pack icons packed/ --config config.json
 expect_text out 'Packed 6 of 8 icons, saving 200 of 800 bytes (25%).'
 diff -r icons packed > out || true
-printf 'Only in %s\n' 'icons: .git' 'icons/dark/16: pen.png' 'icons/dark/16@2: brush.png' | diff - out
+printf 'Only in %s\n' 'icons: .git' 'icons/art: .git' 'icons/art/a: .git' 'icons/dark/16: pen.png' \
+  'icons/dark/16@2: brush.png' | diff - out
 test ! -L packed/dark/16@2
 rm -r icons/art
 
