@@ -22,6 +22,7 @@
 12. An icon that isn't kept still goes whenever it safely could go alone.
 13. Within README.md's limits, `apply` makes no change once its configuration, or what that change
     relies on, has been edited.
+14. No pack holds anything named .git.
 
 ## Other rules
 - No new link points to a file in an optional theme, even from beside it. A link that's there
@@ -43,8 +44,10 @@
   file that it replaces.
 - A link that's already there may be removed, but is never rewritten. While it stays, all that it
   leads to or through stays as it is. Links to folders are followed.
-- A link that's absolute or leaves the icon folder is refused as a bad one. Folders named .git are
-  skipped, so a link into one is said to dangle.
+- A link that's absolute or leaves the icon folder is refused as a bad one.
+- Whatever is named .git is skipped, so a link into it is said to dangle, and `why` says that there's
+  no such file. A link of that name may lead out of the icon folder, or nowhere. If it leads to
+  something inside, rule 3 holds for it too.
 - iconslim.json isn't read if it's a link, unless `--config` names it.
 - A listed folder whose path leads through links into another theme that's optional is refused too.
 - Each theme needs a real folder, and not a link. A listed size folder may be missing. Folders are
@@ -72,8 +75,8 @@
   dot too. So one that's empty, or has a part that's empty, . or .., keeps no file: write `light/512`
   and not `light/512/`.
 - Any file or link to one will do for a pattern, even if it isn't an icon or an earlier pattern keeps
-  it too. Empty folders won't. Nothing in a folder named .git, real or linked, is ever kept, and nor
-  is an .iconslim-draft link.
+  it too. Empty folders won't. Nothing that's named .git, is below that name or is a link to it is
+  ever kept, and nor is an .iconslim-draft link.
 - Every pattern that keeps no file is named. Bad links are reported first, with exit code 1.
 - A kept link stays a link. The file that it leads to isn't kept by that, so it may be a surprising
   survivor, or be left out of a pack.
@@ -90,16 +93,16 @@
 - A set is all the remaining icons of one name in one theme. In a pack, no icon could go alone
   unless it's kept, and no set could go whole unless it has a kept icon. Where either of two could
   stay, the choice is as for a plan.
-- All other files and folders are copied, even emptied folders, but not .git folders or
-  .iconslim-draft links. The same input gives the same copy.
+- All other files and folders are copied, even emptied folders, but not .iconslim-draft links or
+  anything named .git. The same input gives the same copy.
 - A configuration that's outside the icon folder isn't packed, so the pack needs the same `--config`.
 - A copy stays private or executable if its original is. Its other permissions, its owner and its
   times are those of a new file, and so are OUT's own.
 - `pack` exits with 2 if OUT exists in any form, or else if it would be inside the icon folder. The
   folder above OUT has to exist.
 - It refuses whatever `plan` refuses in the folder, and names the first thing that it can't copy: an
-  unreadable file, a pipe, a link to a .git folder, or a folder link whose copy would never end. So
-  do `plan --pack` and `why --pack`, though `why` doesn't open the files that aren't icons.
+  unreadable file, a pipe, a link to a .git folder or file, or a folder link whose copy would never
+  end. So do `plan --pack` and `why --pack`, though `why` doesn't open the files that aren't icons.
 - A name like its own temporary folder's can't be copied either, which only `pack` notices.
 - A pack is refused if it would show an icon that took more than 40 links to reach.
 - `pack` stops if its configuration, or any file that it scanned, is edited or removed before the

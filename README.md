@@ -34,8 +34,8 @@ the configuration.
 `pack ICONS OUT` leaves ICONS as it is, and writes a copy to the new folder OUT, for an installer or
 a zip file. It's as if every link were replaced by a copy of what it leads to, and the result slimmed
 by removals alone. All the icons of one name in one theme are a *set*, which may go whole even where
-none of it could go alone. Everything else is copied, apart from .git folders and `apply`'s
-temporary links.
+none of it could go alone. Everything else is copied, apart from `apply`'s temporary links and
+anything named .git, whether that's a folder, a file or a link.
 
 `plan ICONS --pack` previews it, and `why ICONS FILES... --pack` explains a file's fate in it:
 
@@ -128,6 +128,7 @@ happens on the disk is only tested, and so are the exit codes, and that a failur
 - `pack` only writes by saving a new, durable folder at OUT, and prints its report afterwards. It
   adds only folders and regular files, under the paths that passed the audit below. That each gets
   the right bytes, and that an OUT inside ICONS is refused, are only tested.
+- No file or folder that `pack` adds is named .git.
 - `plan`, `why` and `lookup` write no files, with or without `--pack`.
 
 **Checked on every run,** by an audit that doesn't use the planner's list of lookups.

@@ -38,13 +38,20 @@ pub fn scan(folder: io.Folder) -> Scan {
     stats[entry.name] = entry.stat
     nodes[entry.name] = match entry.stat.kind {
       :folder => :folder
+      :file if tree.is_git(entry.name) => :special
       :file => :file(entry.stat.size)
       :link => :link(system.decode_file_name(file_details.link_target_in(folder, entry.name)))
       :pipe | :socket | :char_device | :block_device | :unknown => :special
     }
   }
 
-  Scan { tree: Tree { nodes }, stats, drafts }
+  // A link named .git may well lead to a repository elsewhere. One that stays in the folder is
+  // followed like any other, so that no change leaves it dangling.
+  var found = Tree { nodes }
+  elsewhere = found.links().filter(link => tree.is_git(link) and found.destination(link) is none)
+  for link in elsewhere { _ = found.nodes.swap_remove(link) }
+
+  Scan { tree: found, stats, drafts }
 }
 
 // Only reads the files that some lookup tries.

@@ -77,6 +77,14 @@ test "a copy stays if its stand-in is a link that's redrawn or deleted after the
   expect icons.read_text("dark/16/edit.png") == "a pencil"
 }
 
+test "a link named .git isn't left dangling" {
+  folder = io.Folder.open_to_edit("icons")
+  for theme in ["light", "dark"] { folder.save("{theme}/16/edit.png", "a pencil") }
+  file_details.make_symlink_below(folder, ".git", "dark/16/edit.png")
+  slim(_ => {})
+  expect io.read_text("icons/.git") == "a pencil"
+}
+
 test "a draft from an interrupted run is cleared away, even if it dangles by now" {
   folder = io.Folder.open_to_edit("icons")
   file_details.make_symlink_below(folder, "dark/16/.iconslim-draft", "gone.png")

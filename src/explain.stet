@@ -49,7 +49,9 @@ fn any_file(survey: Survey, path: Str, explain_icon: fn(IconId) -> List<Text>) -
 
   trail = survey.tree.follow(folder) catch _ { fail NoSuchFile { path } }
   real_path = tree.join(trail.end, name)
-  if not survey.tree.nodes.has(real_path) or survey.tree.is_folder(real_path) {
+  if not survey.tree.nodes.has(real_path)
+      or survey.tree.is_folder(real_path)
+      or tree.is_git(real_path) {
     fail NoSuchFile { path }
   }
 

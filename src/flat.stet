@@ -14,6 +14,10 @@ pub data Flat { sources: Sources, pictures: Map<Text, Picture>, survey: Survey }
 
 // Fails with `catalog.Unusable` if a plan would, or if something can't be copied.
 pub fn take_survey<E>(config: Config, tree: Tree, picture_in: fn(Str) -> Picture fails E) -> Flat {
+  claim if succeeds {
+    every path, _ in result.sources { not trees.is_git(path) }
+  }
+
   catalog.check_usable(config, tree)
   sources = find_sources(tree)
   var pictures = Map<Text, Picture>()
@@ -35,6 +39,10 @@ pub fn copied(tree: Tree, sources: Sources) -> Tree {
 data Visit { path: Text, source: Text, links: List<Text> }
 
 fn find_sources(tree: Tree) -> Sources {
+  claim if succeeds {
+    every path, _ in result { not trees.is_git(path) }
+  }
+
   listing = tree.listing()
   var sources = Map<Text, Text>()
   var waiting: List<Visit> = [Visit { path: "", source: "", links: [] }]
@@ -42,9 +50,12 @@ fn find_sources(tree: Tree) -> Sources {
     entries = listing.get(visit.source) else continue
     for entry in entries {
       path = trees.join(visit.path, trees.last_part(entry))
+      if trees.is_git(path) { continue }
       source = tree.source_of(entry)
-      if tree.is_folder(source) {
-        if trees.is_git(path) { continue }
+      if trees.is_git(source) {
+        kind = if tree.is_folder(source) { "folder" } else { "file" }
+        fail refusal("the link {entry} can't be copied, since it leads to a .git {kind}")
+      } else if tree.is_folder(source) {
         links = if source == entry { visit.links } else { visit.links + [copy entry] }
         check_folder(entry, source, links)
         waiting.push(Visit { path, source, links })
@@ -63,11 +74,6 @@ fn check_folder(entry: Str, source: Str, links: [Text]) {
   // Copying a folder that holds one of those links would lead back here.
   if links.any(link => source == "" or link.starts_with("{source}/")) {
     fail refusal("the link {entry} can't be copied, since its copy would never end")
-  }
-
-  // What's in one hasn't been scanned, so its copy would be empty.
-  if trees.is_git(source) {
-    fail refusal("the link {entry} can't be copied, since it leads to a .git folder")
   }
 }
 

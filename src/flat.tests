@@ -24,9 +24,10 @@ test "a link to a file or a folder is replaced by a copy of what it leads to" {
   ]
 }
 
-test "a .git folder isn't copied, even if it's a link, but a file of that name is" {
-  expect copies([".git/HEAD", "a/.git", "b/.git -> ../a"])
-    == ["a from a", "a/.git from a/.git", "b from b"]
+test "nothing named .git is copied, even under a link's name" {
+  expect copies([".git/HEAD", "a/.git", "b/.git -> ../a"]) == ["a from a", "b from b"]
+  expect problem([".git = a", "history -> .git"])
+    == "the link history can't be copied, since it leads to a .git file"
   expect problem([".git/HEAD = a", "history -> .git"])
     == "the link history can't be copied, since it leads to a .git folder"
 }

@@ -12,10 +12,10 @@ pub data Unmatched { patterns: List<Text> }
 pub fn find(tree: Tree, patterns: [Text]) -> Kept {
   if patterns.is_empty() { return Map() }
 
-  // A pack leaves out even a link to a folder if it's named .git, so no path through one is kept.
+  // No pack can have what's named .git, or a link to that, so neither is kept.
   var listing = tree.listing()
   for _, edit entries in listing {
-    entries.retain(entry => not (trees.is_git(entry) and tree.is_folder(tree.source_of(entry))))
+    entries.retain(entry => not (trees.is_git(entry) or trees.is_git(tree.source_of(entry))))
   }
 
   var kept = Map<Text, Text>(), unmatched = List<Text>()

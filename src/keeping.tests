@@ -39,6 +39,11 @@ test "a file goes by the first pattern that keeps it, and the later ones aren't 
     == Map.of_pairs([("a/pen", "b/pen"), ("a/nib", "a")])
 }
 
+test "nothing named .git is kept, and nor is a link to it" {
+  lines: List<Str> = ["a/.git", "a/.gitignore", "a/history -> .git", "a/b/.git -> ../.gitignore"]
+  expect kept([each("a", "a/*")], lines) == ["a/.gitignore"]
+}
+
 test "every pattern that keeps no file is named" {
   var tree = tree_of(["a/pen", "b/.git -> ../a", ".git/HEAD", "c/d -> ../empty", "c/up -> ."])
   tree.nodes["empty"] = :folder

@@ -67,16 +67,17 @@ fn untried(survey: Survey) -> List<Text> {
         and not tried.has(path)
         and not survey.behind_links.has(path)
         and not survey.tree.is_folder(path)
+        and not tree.is_git(path)
     })
     .sorted()
 }
 
 // Git drops an empty folder, so a link to or through one would dangle in the next checkout, and a
-// theme would be missing.
+// theme would be missing. Nothing named .git is in a checkout.
 fn emptied(survey: Survey, plan: Plan) -> List<Text> {
   after = audit.rehearse(survey.tree, plan.changes(survey))
   var needed = Set.of(survey.config.themes.keys()), filled = Set<Text>()
-  for link in after.links() {
+  for link in after.links().filter(path => not tree.is_git(path)) {
     trail = after.follow(link) catch _ { panic("the plan has passed the audit") }
     for path in trail.visited {
       if after.is_folder(path) { needed.add(path) }
@@ -84,7 +85,7 @@ fn emptied(survey: Survey, plan: Plan) -> List<Text> {
   }
 
   for path, node in after.nodes {
-    if node is :folder { continue }
+    if node is :folder or tree.is_git(path) { continue }
     for at, byte in path.bytes {
       if byte == '/' { filled.add(path[..at]) }
     }

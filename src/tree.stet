@@ -6,6 +6,7 @@ import ./config { Config }
 // Linux gives up on a path, and reports a loop, when it needs more links than this.
 const max_links_followed = 40
 
+// What's `special` is never read: a pipe, a socket, a device, or a file named .git.
 pub type Node = folder | file(size: Size) | link(target: Text) | special
 
 // The paths in `nodes` are real ones, with no link on the way to their last part.
@@ -169,7 +170,8 @@ pub fn parent(path: Str) -> Str { path[..path.find_last('/') else 0] }
 
 pub fn last_part(path: Str) -> Str { path.cut_last('/').1 else path }
 
-pub fn is_git(folder: Str) -> Bool { last_part(folder) == ".git" }
+// Whatever has this name is git's own: a folder, a worktree's or a submodule's file, or a link.
+pub fn is_git(path: Str) -> Bool { path == ".git" or path.ends_with("/.git") }
 
 // For a path in a theme, this is the theme's name.
 pub fn top_folder(path: Str) -> Str { path.cut('/').0 }
