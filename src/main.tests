@@ -817,3 +817,39 @@ test "whatever is named .git, every command treats it as it does such a folder" 
     if names_here().has("out") { expect contents_of("out") == packed }
   })
 }
+
+test "the preview names untried icons in the themes, and behind their links to folders"
+    with scenarios {
+  config = masters_config.replace(`, {"path": "512", "size": 512}`, "")
+  scenarios.run(main, autostart: false, files: [("icons/iconslim.json", config)], () => {
+    is_linked = each(false, true)
+    real = if is_linked { "shared/16" } else { "light/16" }
+    draw("{real}/pen.png", "a")
+    draw("{real}/pen-red.png", "d")
+    draw("dark/16/pen.png", "a")
+    draw("dark/16/pen.svg", "b")
+    draw("dark/48/pen.png", "c")
+    if is_linked {
+      in_icons(folder => {
+        folder.make_folders("light")
+        file_details.make_symlink_below(folder, "light/16", "../shared/16")
+      })
+    } else {
+      draw("shared/16/nib.png", "e")
+    }
+
+    expect run_command("plan icons --pack").stdout
+      .contains("them:\n  dark/48/pen.png\n  light/16/pen-red.png\n\n")
+    expect run_command("plan icons") == printed([
+      "Changes:",
+      "  remove dark/16/pen.png: {real}/pen.png stands in",
+      "",
+      "Left alone, since no listed lookup tries them:",
+      "  dark/48/pen.png",
+      "  {real}/pen-red.png",
+      "",
+      "Checked 2 lookups, of which 0 found nothing. No answer changes.",
+      "Would remove 1 of 2 icons and link 0, saving 100 of 200 bytes (50%).",
+    ])
+  })
+}
