@@ -232,6 +232,37 @@ def try_pattern(seed):
     return len(kept)
 
 
+def try_untried(seed):
+    """Returns the number of untried icons that are only in a theme by way of a link."""
+    rng = random.Random(seed)
+    folders = ["light", "dark", "dark/old", "art", "art/16", "art/16/old", "shared", "shared/32"]
+    for folder in ["contrast", *folders]:
+        os.makedirs(f"icons/{folder}")
+        for name in ["pen.png", "unlisted.png", "notes.txt"]:
+            with open(f"icons/{folder}/{name}", "w") as file:
+                file.write(rng.choice("ab") * 100)
+    for _ in range(rng.randint(1, 5)):
+        folder, name = rng.choice(folders), rng.choice([*SIZES, "more", ".git"])
+        if not os.path.lexists(f"icons/{folder}/{name}"):
+            os.symlink(os.path.relpath(rng.choice([".", *folders]), folder), f"icons/{folder}/{name}")
+    with open("icons/iconslim.json", "w") as file:
+        json.dump(CONFIG, file)
+
+    def real_paths(paths):
+        return {os.path.relpath(os.path.realpath(path), "icons") for path in paths}
+
+    # Like the program, glob skips .git.
+    seen = real_paths(f"icons/{path}" for theme in LINEAGES for path in files_kept_by(theme))
+    tried = real_paths(f"icons/{t}/{size}/pen.png" for t in LINEAGES for size in SIZES)
+    expected = sorted(path for path in seen - tried if path.endswith(".png"))
+    for command in ["plan", "apply"]:
+        preview = run(command).stdout
+        listed = preview.partition("Left alone")[2].partition("\n\n")[0].split("\n  ")[1:]
+        assert listed == expected, (seed, listed, expected)
+    shutil.rmtree("icons")
+    return sum(path.split("/")[0] not in LINEAGES for path in expected)
+
+
 bad_count, change_count = map(sum, zip(*map(try_folder, range(300))))
 print(f"{bad_count} bad links were refused, and {change_count} changes were made")
 assert bad_count > 300 and change_count > 300
@@ -239,3 +270,7 @@ assert bad_count > 300 and change_count > 300
 kept_counts = [try_pattern(seed) for seed in range(300)]
 print(f"{sum(kept_counts)} files were kept, and {kept_counts.count(0)} patterns kept none")
 assert sum(kept_counts) > 300 and kept_counts.count(0) > 10
+
+linked_count = sum(map(try_untried, range(200)))
+print(f"{linked_count} untried icons were named outside the themes")
+assert linked_count > 200
