@@ -27,8 +27,9 @@
 ## Other rules
 - No new link points to a file in an optional theme, even from beside it. A link that's there
   already and stays inside its own optional theme is accepted.
-- A file that no listed lookup tries is left alone, and the preview names it. One that lookups try
-  but never reach is removed.
+- A file that no listed lookup tries is left alone. One that lookups try but never reach is removed.
+- The preview names an untried file that has a listed extension, if it's in a theme or links to
+  folders lead to it from one, whether or not those are listed. It's named once, by its real path.
 - Links that are already bad are listed, and nothing is planned until they're mended.
 - A path that needs more than 40 links leads nowhere, as on Linux. If an icon's link, new or old, is
   the 41st after those in its folder's path, `plan` and `apply` refuse the whole plan, while `why`

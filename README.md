@@ -158,7 +158,8 @@ the end checks every file's size, time and identity.
 - That a sound plan is made and accepted at all.
 - The printed words, including the stand-ins, the savings and the NO COPY warning. On random
   folders, each sentence about a file is read back and put to the model. The list of emptied folders
-  is tried by dropping the other empty ones, as git would. The count of lookups only has examples.
+  is tried by dropping the other empty ones, as git would. The untried files are compared with
+  what the system finds below each theme. The count of lookups only has examples.
 - That a kill, a power cut or a failing disk during `apply` changes no picture, that another run
   finishes the job, and that two runs at once take turns.
 - That edits made between planning and the changes don't lead `apply` to destroy a picture in use,

@@ -12,15 +12,10 @@ pub data Unmatched { patterns: List<Text> }
 pub fn find(tree: Tree, patterns: [Text]) -> Kept {
   if patterns.is_empty() { return Map() }
 
-  // No pack can have what's named .git, or a link to that, so neither is kept.
-  var listing = tree.listing()
-  for _, edit entries in listing {
-    entries.retain(entry => not (trees.is_git(entry) or trees.is_git(tree.source_of(entry))))
-  }
-
+  listing = tree.listing_without_git()
   var kept = Map<Text, Text>(), unmatched = List<Text>()
   for pattern in patterns {
-    files = files_in(tree, listing, matches(tree, listing, pattern))
+    files = tree.files_in(listing, matches(tree, listing, pattern))
     if files.is_empty() { unmatched.push(pattern) }
     for file in files {
       if not kept.has(file) { kept[file] = pattern }
@@ -48,20 +43,4 @@ fn matches(tree: Tree, listing: Listing, pattern: Str) -> List<Text> {
   }
 
   found
-}
-
-// Returns the files among these paths, and all those below the folders among them.
-fn files_in(tree: Tree, listing: Listing, take paths: List<Text>) -> List<Text> {
-  var waiting = paths, files = List<Text>(), entered = Set<Text>()
-  while waiting.pop() is some(path) {
-    source = tree.source_of(path)
-    if not tree.is_folder(source) {
-      files.push(path)
-    } else if not entered.has(source) and listing.get(source) is some(entries) {
-      entered.add(source)  // A link may lead back to a folder above it.
-      for entry in entries { waiting.push(entry) }
-    }
-  }
-
-  files
 }

@@ -56,18 +56,16 @@ fn steps(survey: Survey, plan: Plan, lost: Set<Picture>) -> List<Text> {
   })
 }
 
-// Returns the files in the themes that look like icons, and may be missing from the configuration.
+// Returns the files that look like icons, and may be missing from the configuration. They're in the
+// themes, or in a folder that a link leads to from there.
 fn untried(survey: Survey) -> List<Text> {
   config = survey.config
   tried = Set.of(survey.catalog.icons.map(icon => icon.path))
-  survey.tree.nodes.keys()
+  survey.tree.files_in(survey.tree.listing_without_git(), config.themes.keys())
     .filter(path => {
-      config.themes.has(tree.top_folder(path))
-        and config.extensions.any(extension => path.ends_with(".{extension}"))
+      config.extensions.any(extension => path.ends_with(".{extension}"))
         and not tried.has(path)
         and not survey.behind_links.has(path)
-        and not survey.tree.is_folder(path)
-        and not tree.is_git(path)
     })
     .sorted()
 }

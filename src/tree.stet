@@ -74,6 +74,33 @@ pub fn Tree.listing(self) -> Listing {
   listing
 }
 
+// Leaves out what's named .git, and any link to that. The links have to have been checked.
+pub fn Tree.listing_without_git(self) -> Listing {
+  var listing = @listing()
+  for _, edit entries in listing {
+    entries.retain(entry => not (is_git(entry) or is_git(@source_of(entry))))
+  }
+
+  listing
+}
+
+// Returns the real paths of the files among these paths, and of all those below the folders among
+// them. Links to folders are followed, and a link to a file counts as a file.
+pub fn Tree.files_in(self, listing: Listing, take paths: List<Text>) -> List<Text> {
+  var waiting = paths, files = List<Text>(), entered = Set<Text>()
+  while waiting.pop() is some(path) {
+    source = @source_of(path)
+    if not @is_folder(source) {
+      files.push(path)
+    } else if not entered.has(source) and listing.get(source) is some(entries) {
+      entered.add(source)  // A link may lead back to a folder above it.
+      for entry in entries { waiting.push(entry) }
+    }
+  }
+
+  files
+}
+
 fn parts_reversed(path: Str) -> List<Text> { path.split('/').map(part => "{part}").reversed() }
 
 pub fn Tree.is_folder(self, path: Str) -> Bool { path == "" or @nodes.get(path) is some(:folder) }
