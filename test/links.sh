@@ -96,6 +96,16 @@ code=0
 test -f icons/dark/16/pen.png || { echo "apply made changes that it couldn't show"; exit 1; }
 test "$code" = 1
 
+# A full disk under the output is reported, whatever was to be printed.
+for command in 'plan icons' 'plan icons --pack' 'why icons dark/16/pen.png' 'pack icons unreported' \
+  'why icons dark/16/pen.png --pack' 'lookup icons pen --theme dark --size 16' --help 'plan --help'
+do
+  code=0
+  "$PROGRAM" $command --config config.json > /dev/full 2> err || code=$?
+  test "$code" = 1 || { echo "$command: exit code $code on a full disk"; exit 1; }
+  expect_text err 'iconslim: "standard output": the disk is full'
+done
+
 # The icon folder may itself be named by a link.
 ln -s icons alias
 expect_exit 0 apply alias --config config.json
