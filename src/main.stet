@@ -62,6 +62,9 @@ claim never uses files except [
   io.Folder.lock,
 ]
 
+// Everything is printed by a call that fails if its output is lost. `cli.read` is told not to print.
+claim never uses Stdout except [io.with_stdout, io.write_stdout, cli.read]
+
 // What it's given are the changes of a plan that was made for this scan, and has been previewed.
 claim before disk.apply(_, scan, approved, relied_on, source) {
   any disk.read_survey(_, scanned, config, _) returned surveyed {
