@@ -60,6 +60,8 @@
 - Savings count the bytes in files and in links' targets, and not disk blocks. Hard links count as
   separate copies.
 - `apply` changes nothing if it can't write its preview.
+- If a full disk stops any output, even --help's, the command says so and exits with 1. Changes that
+  `apply` has made by then stay made.
 - `apply` plans afresh. It stops before a change if that icon has been edited since then, or a copy
   that the change relies on has: the link's target, the stand-in, or else another icon that stays. A
   removal also relies, for each lookup that tries the icon, on one that hides it or answers in its

@@ -62,7 +62,8 @@ claim never uses files except [
   io.Folder.lock,
 ]
 
-// Everything is printed by a call that fails if its output is lost. `cli.read` is told not to print.
+// Everything is printed by a call that fails if its output is lost. `cli.read` is told not to
+// print.
 claim never uses Stdout except [io.with_stdout, io.write_stdout, cli.read]
 
 // What it's given are the changes of a plan that was made for this scan, and has been previewed.
@@ -260,10 +261,10 @@ fn run(options: Options) {
 
 // File names come from contributors, so they're kept from controlling the terminal.
 fn print(lines: [Text]) {
-  for line in lines { Console.print(printf.replace_control_chars(line)) }
+  io.with_stdout(add => for line in lines { add("{printf.replace_control_chars(line)}\n") })
 }
 
-// Unlike `print`, this isn't buffered, and fails if the lines can't be written.
+// If the reader has gone, `print` ends the program quietly, but this fails.
 fn print_now(lines: [Text]) {
   claim if succeeds { io.write_stdout returned _ }
 
@@ -276,7 +277,12 @@ fn complain(exit_code: u8, messages: [Text]) -> u8 {
 }
 
 fn main() -> u8 {
-  options = cli.read<Options>("iconslim") catch e { return cli.report(e) }
+  options = cli.read<Options>("iconslim", prints_help: false) catch e {
+    if e.reason is not :help { return complain(2, ["{e} (see --help)"]) }
+    print(e.help.map(line => "{line}")) catch cause { return complain(1, ["{cause}"]) }
+    return 0
+  }
+
   run(options) catch e {
     return match e {
       BadArgument(bad) => complain(2, [bad.message])

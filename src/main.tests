@@ -59,6 +59,14 @@ test "mistakes in the arguments and the configuration are reported" with scenari
   })
 }
 
+test "help is printed, and a mistake in the command line points to it" with scenarios {
+  with_icons(() => {
+    help = run_command("plan --help")
+    expect help.exit_code == 0 and help.stdout.starts_with("usage: iconslim plan [options] ICONS\n")
+    expect run_command("plan icons --fast") == refused(2, "unknown option --fast (see --help)")
+  })
+}
+
 test "plan previews the changes and the savings" with scenarios {
   with_icons(() => {
     draw("light/16/pen\u{1b}.png", "pen")

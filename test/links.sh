@@ -106,6 +106,15 @@ do
   expect_text err 'iconslim: "standard output": the disk is full'
 done
 
+# A reader that has gone, as after `| head`, ends a preview quietly.
+python3 -c '
+import os, signal, subprocess, sys
+reader, writer = os.pipe()
+os.close(reader)
+result = subprocess.run(sys.argv[1:], stdout=writer, stderr=subprocess.PIPE)
+assert (result.returncode, result.stderr) == (-signal.SIGPIPE, b""), result
+' "$PROGRAM" plan icons --config config.json
+
 # The icon folder may itself be named by a link.
 ln -s icons alias
 expect_exit 0 apply alias --config config.json
