@@ -861,3 +861,28 @@ test "the preview names untried icons in the themes, and behind their links to f
     ])
   })
 }
+
+test "an icon whose link is the 41st is refused, even if there's nothing to slim" with scenarios {
+  config = masters_config.replace(`["pen"]`, `["pen", "nib"]`)
+  scenarios.run(main, autostart: false, files: [("icons/iconslim.json", config)], () => {
+    draw("light/real/nib.png", "a")
+    draw("dark/16/nib.png", each("a", "b"))
+    in_icons(folder => {
+      var chain = List.filled_by(41, number => "l{number}")
+      chain[0] = "16"
+      chain[40] = "real"
+      for at in 0..40 {
+        file_details.make_symlink_below(folder, "light/{chain[at]}", chain[at + 1])
+      }
+
+      file_details.make_symlink_below(folder, "light/real/pen.png", "nib.png")
+    })
+
+    for command in ["plan icons", "apply icons"] {
+      expect run_command(command)
+        == refused(1, "light/16/pen.png can't be opened, since its path has too many links")
+    }
+
+    expect exists("dark/16/nib.png") and run_command("pack icons out").exit_code == 1
+  })
+}
