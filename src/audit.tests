@@ -154,3 +154,52 @@ test "a pack is refused if it would show an icon that takes too many links to re
     [],
   ) fails answers.ChangedAnswer { .. }
 }
+
+// Adds a chain of links from `path` to the name `end` beside it.
+fn World.add_chain(edit self, path: Str, end: Str, length: Int) {
+  for at in 0..length {
+    @links[if at == 0 { path } else { "{path}{at}" }] = if at == length - 1 {
+      end
+    } else {
+      "{tree.last_part(path)}{at + 1}"
+    }
+  }
+}
+
+// Whether each of these paths that has something at it can be opened.
+fn World.opens_all(self, paths: [Text]) -> Bool {
+  paths.all(path => {
+    real = "light/real/{tree.last_part(path)}"
+    not (@files.has(real) or @links.has(real)) or @open(path, []) is not none
+  })
+}
+
+test "a plan is approved just if every icon that's tried opens, before it and after" {
+  (first, second, own) = (each(1, 20, 39, 40), each(1, 40), each(0, 1, 2, 20, 21))
+  config = Config { ..three_themes(), sizes: [16], max_distance: each(0, 16) }
+  var start = World { config, files: Map(), links: Map() }
+  start.add_chain("light/16", "real", first)
+  start.add_chain("light/32", "real", second)
+  start.files["light/real/edit-copy.png"] = "a".repeat(100)
+  if own == 0 {
+    start.files["light/real/brush.png"] = each("a", "b").repeat(100)  // A twin becomes a link.
+  } else {
+    start.add_chain("light/real/{each("brush", "unlisted")}.png", "edit-copy.png", own)
+  }
+
+  survey = survey_world(start)
+  changes = plan.make(survey).changes(survey)
+  var end = copy start
+  for change in changes { end = after(end, change) }
+  tried = model.queries(config)
+    .flat_map(query => model.paths_tried(config, query))
+    .filter(path => path.starts_with("light/"))
+  is_approved = {
+    _ = approve(survey, changes)
+    true
+  } catch _ {
+    false
+  }
+
+  expect is_approved == (start.opens_all(tried) and end.opens_all(tried))
+}
