@@ -32,8 +32,8 @@
   folders lead to it from one, whether or not those are listed. It's named once, by its real path.
 - Links that are already bad are listed, and nothing is planned until they're mended.
 - A path that needs more than 40 links leads nowhere, as on Linux. If an icon's link, new or old, is
-  the 41st after those in its folder's path, `plan` and `apply` refuse the whole plan, while `why`
-  and `lookup` answer as if it worked.
+  the 41st after those in its folder's path, `plan` and `apply` refuse with 1, even if there's
+  nothing to slim, while `why` and `lookup` answer as if it worked.
 - A new link never points to an unlisted file, such as art/brush.png, even if an old link does.
 - Among nearby sizes at the same distance, the larger wins, then the scale that was asked for, then
   the lower scale. Folders of the same size and scale are tried in their listed order.
@@ -107,7 +107,8 @@
   unreadable file, a pipe, a link to a .git folder or file, or a folder link whose copy would never
   end. So do `plan --pack` and `why --pack`, though `why` doesn't open the files that aren't icons.
 - A name like its own temporary folder's can't be copied either, which only `pack` notices.
-- A pack is refused if it would show an icon that took more than 40 links to reach.
+- Unlike a plan, a pack is only refused for an icon that took more than 40 links to reach if it would
+  change what a lookup shows.
 - `pack` stops if its configuration, or any file that it scanned, is edited or removed before the
   copying ends. For all but the packed icons, an edit that keeps the size and time isn't noticed. New
   files are ignored.

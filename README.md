@@ -134,7 +134,8 @@ happens on the disk is only tested, and so are the exit codes, and that a failur
 **Checked on every run,** by an audit that doesn't use the planner's list of lookups.
 - `plan` and `apply` rehearse the whole plan in memory. They refuse it if an answer changes, if a
   link dangles, loops or points into an optional theme, or if a new link doesn't lead straight to a
-  copy. That checks the end of the plan, and not each step.
+  copy. That checks the end of the plan, and not each step. They also refuse if one of the survey's
+  icons takes more than 40 links to open, before the plan or after it.
 - Afterwards, `apply` reads the folder again, and checks the answers and the links once more.
 - `pack` and `plan --pack` compare the answers of the copy, in memory, with those of the real folder
   and its links.

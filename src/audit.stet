@@ -13,10 +13,12 @@ import ./tree { Tree }
 // Only this module can make one, so whatever takes it can't be given an unchecked plan.
 pub type Approved { pub readonly changes: List<Change> }
 
-// Fails with `catalog.Unusable` if the changes leave a bad link.
+// Fails with `catalog.Unusable` if the changes leave a bad link, or if an icon can't be opened
+// before or after them.
 pub fn approve(before: Survey, take changes: List<Change>) -> Approved {
   claim if succeeds { result.changes == old changes }
 
+  check_icons_open(before, before.tree)
   after = rehearse(before.tree, changes)
   catalog.check_usable(before.config, after)
   pictures = before.pictures_by_file()
@@ -25,6 +27,7 @@ pub fn approve(before: Survey, take changes: List<Change>) -> Approved {
     Snapshot.new(before.config, before.tree, pictures),
     Snapshot.new(before.config, after, pictures),
   )
+  check_icons_open(before, after)
   for change in changes {
     if change is :link(path, _) and not is_sound_link(before.config, after, pictures, path) {
       fail catalog.Unusable {
@@ -34,6 +37,21 @@ pub fn approve(before: Survey, take changes: List<Change>) -> Approved {
   }
 
   Approved { changes }
+}
+
+// An icon's links and its folder's may each be sound, and still be too many for one path.
+fn check_icons_open(survey: Survey, version: Tree) {
+  var problems = List<Text>()
+  for id in survey.ids() {
+    for folder in survey.catalog.linked_folders_of(id) {
+      path = tree.join(folder, tree.last_part(survey.path(id)))
+      if version.nodes.has(survey.path(id)) and version.destination(path) is none {
+        problems.push("{path} can't be opened, since its path has too many links")
+      }
+    }
+  }
+
+  if not problems.is_empty() { fail catalog.Unusable { problems } }
 }
 
 // A new link is held to more than an old one: its text has to lead, through nothing but folders, to
