@@ -2,7 +2,8 @@ import random
 import ./catalog { Request }
 import ./config { Theme }
 import ./fixtures {
-  after, flat_of, tree_with_themes, query_of, survey_of, survey_world, three_themes,
+  after, chain, flat_world, query_of, survey_of, survey_world, three_themes, tree_of_world,
+  world_of,
 }
 import ./model { Query, World }
 
@@ -82,13 +83,14 @@ test "refuses the plan that comes from a catalog with lookups left out" {
 }
 
 test "refuses a link that the system would give up on, after the links to its folder" {
-  var lines: List<Text> = ["light/16 -> ../1", "40/brush.png = a", "light/32/edit.png = a"]
-  for n in 1..40 { lines.push("{n} -> {n + 1}") }
-  lines.push("40/edit.png = b")
-  survey = survey_of(three_themes(), lines.map(line => line[..]))
+  survey = survey_of(
+    three_themes(),
+    chain("light/16", "real", 40)
+      + ["light/real/brush.png = a", "light/real/edit.png = b", "light/32/edit.png = a"],
+  )
   expect approve(survey, []) succeeds
   expect approve(survey, [
-    :link("40/brush.png", "../light/32/edit.png"),
+    :link("light/real/brush.png", "../32/edit.png"),
   ]) fails answers.ChangedAnswer { .. }
 }
 
@@ -124,13 +126,13 @@ test "refuses just the removals that change one of the model's answers" (seed: u
 }
 
 test "a pack is refused if it changes an answer of the real folder" {
-  lines: List<Str> = [
+  world = world_of(three_themes(), [
     "light/16/brush.png = a",
     "dark/16/brush.png -> ../../light/16/brush.png",
     "light/16/edit.png = b",
-  ]
-  tree = tree_with_themes(three_themes(), lines)
-  var whole = flat_of(three_themes(), lines)
+  ])
+  tree = tree_of_world(world)
+  var whole = flat_world(world)
   ids = Map.of(whole.survey.ids(), id => ("{whole.survey.path(id)}", id))
   (light, dark) = (ids["light/16/brush.png"], ids["dark/16/brush.png"])
   expect approve_pack(tree, whole, [dark]).sources.size == whole.sources.size - 1
@@ -141,28 +143,12 @@ test "a pack is refused if it changes an answer of the real folder" {
 }
 
 test "a pack is refused if it would show an icon that takes too many links to reach" {
-  chain = List.filled_by(39, number => "light/l{number} -> l{number + 1}")
-  var lines: List<Str> = [
-    "light/16 -> l0",
-    "light/l39/brush.png -> art.png",
-    "light/l39/art.png = a",
-  ]
-  for link in chain { lines.push(link) }
-  expect approve_pack(
-    tree_with_themes(three_themes(), lines),
-    flat_of(three_themes(), lines),
-    [],
-  ) fails answers.ChangedAnswer { .. }
-}
-
-// Adds a chain of links from `path` to the name `end` beside it.
-fn World.add_chain(edit self, path: Str, end: Str, length: Int) {
-  for at in 0..length {
-    @links[if at == 0 { path } else { "{path}{at}" }] = if at == length - 1 {
-      end
-    } else {
-      "{tree.last_part(path)}{at + 1}"
-    }
+  world = world_of(
+    three_themes(),
+    chain("light/16", "real", 40) + ["light/real/brush.png -> art.png", "light/real/art.png = a"],
+  )
+  expect approve_pack(tree_of_world(world), flat_world(world), []) fails answers.ChangedAnswer {
+    ..,
   }
 }
 
@@ -177,16 +163,15 @@ fn World.opens_all(self, paths: [Text]) -> Bool {
 test "a plan is approved just if every icon that's tried opens, before it and after" {
   (first, second, own) = (each(1, 20, 39, 40), each(1, 40), each(0, 1, 2, 20, 21))
   config = Config { ..three_themes(), sizes: [16], max_distance: each(0, 16) }
-  var start = World { config, files: Map(), links: Map() }
-  start.add_chain("light/16", "real", first)
-  start.add_chain("light/32", "real", second)
-  start.files["light/real/edit-copy.png"] = "a".repeat(100)
+  var lines = chain("light/16", "real", first) + chain("light/32", "real", second)
+  lines.push("light/real/edit-copy.png = a")
   if own == 0 {
-    start.files["light/real/brush.png"] = each("a", "b").repeat(100)  // A twin becomes a link.
+    lines.push("light/real/brush.png = {each("a", "b")}")  // A twin becomes a link.
   } else {
-    start.add_chain("light/real/{each("brush", "unlisted")}.png", "edit-copy.png", own)
+    lines += chain("light/real/{each("brush", "unlisted")}.png", "edit-copy.png", own)
   }
 
+  start = world_of(config, lines)
   survey = survey_world(start)
   changes = plan.make(survey).changes(survey)
   var end = copy start

@@ -1,17 +1,15 @@
 import ./config { Folder, Theme }
-import ./fixtures { survey_world, three_themes, tree_of }
+import ./fixtures { survey_world, three_themes, tree_of, tree_with_themes }
 import ./model { Query }
 
-fn with_themes(lines: [Str]) -> Tree { tree_of(lines + ["light/x", "dark/x", "contrast/x"]) }
-
-fn tried(config: Config, lines: [Str], request: Request) -> List<Text> {
-  catalog = build(config, with_themes(lines), ["edit-copy"], [request])
+fn tried(config: Config, lines: [Text], request: Request) -> List<Text> {
+  catalog = build(config, tree_with_themes(lines), ["edit-copy"], [request])
   catalog.searches[0].map(id => catalog.icons[id].path)
 }
 
 test "a search has the files that exist, in the order that they're tried" {
   config = Config { ..three_themes(), extensions: ["svg", "png"] }
-  files: List<Str> = [
+  files: List<Text> = [
     "light/32/edit-copy.png",
     "dark/32/edit.png",
     "dark/32/edit.svg",
@@ -26,18 +24,20 @@ test "a search has the files that exist, in the order that they're tried" {
 }
 
 test "a file that's seen through a linked folder is still one icon" {
-  catalog = listed(three_themes(), with_themes(["light/32/brush.png", "dark/16 -> ../light/32"]))
+  catalog =
+    listed(three_themes(), tree_with_themes(["light/32/brush.png", "dark/16 -> ../light/32"]))
   expect catalog.icons.map(icon => icon.path) == ["light/32/brush.png"]
 }
 
 test "every combination is listed, and only what they try is an icon" {
   config = Config { ..three_themes(), sizes: [16], scales: [1, 2], max_distance: 0 }
-  catalog = listed(config, with_themes(["light/16/brush.png", "light/16/pen.png"]))
+  catalog = listed(config, tree_with_themes(["light/16/brush.png", "light/16/pen.png"]))
   expect catalog.searches.size == 2 * 3 * 2
   expect catalog.lookup(9)
     == Lookup { name: "brush", request: Request { theme: "dark", size: 16, scale: 2 } }
   expect catalog.icons.size == 1
-  expect listed(Config { ..config, scales: [1] }, with_themes(["light/32/brush.png"])).icons == []
+  expect listed(Config { ..config, scales: [1] }, tree_with_themes(["light/32/brush.png"])).icons
+    == []
 }
 
 test "lookups are repeated without optional ancestors" {
@@ -59,7 +59,7 @@ test "refuses a tree whose answers aren't known" {
     ],
   }
 
-  expect listed(three_themes(), with_themes(["light/16/brush.png/x"])) fails Unusable {
+  expect listed(three_themes(), tree_with_themes(["light/16/brush.png/x"])) fails Unusable {
     problems: ["light/16/brush.png is named like an icon, but isn't a regular file"],
   }
 }
@@ -84,8 +84,8 @@ test "every lookup is there, and finds the model's files in the model's order" (
 
 test "refuses a folder that's reached through another optional theme, even if no link enters it" {
   config = Config { ..three_themes(), folders: [Folder { path: "up/contrast", size: 16 }] }
-  expect listed(config, with_themes(["contrast/up -> .."])) succeeds
-  expect listed(config, with_themes(["light/up -> .."])) fails Unusable {
+  expect listed(config, tree_with_themes(["contrast/up -> .."])) succeeds
+  expect listed(config, tree_with_themes(["light/up -> .."])) fails Unusable {
     problems: ["the folder light/up/contrast points into an optional theme"],
   }
 }

@@ -1,13 +1,13 @@
 import ./config { Config, Theme }
 import ./fixtures { survey_of, three_themes }
 
-fn why(path: Str, lines: [Str], config: Config = three_themes()) -> List<Text> {
+fn why(path: Str, lines: [Text], config: Config = three_themes()) -> List<Text> {
   survey = survey_of(config, lines)
   file(survey, plan.make(survey), path)
 }
 
 test "names the lookup that needs a file, and what it would find instead" {
-  lines: List<Str> = ["light/16/brush.png = a", "dark/16/brush.png = a", "dark/32/brush.png = b"]
+  lines: List<Text> = ["light/16/brush.png = a", "dark/16/brush.png = a", "dark/32/brush.png = b"]
   expect why("dark/16/brush.png", lines) == [
     "dark/16/brush.png becomes a link to light/16/brush.png.",
     "  If it went, brush in dark at 16@1x would find dark/32/brush.png, which is another picture.",
@@ -27,7 +27,7 @@ test "says when a file is only needed without an optional theme" {
 }
 
 test "explains files that go or are left alone, and refuses what isn't a file" {
-  lines: List<Str> = ["light/16/brush.png = a", "dark/16/brush.png = a", "dark/32 -> 16", "x = b"]
+  lines: List<Text> = ["light/16/brush.png = a", "dark/16/brush.png = a", "dark/32 -> 16", "x = b"]
   expect why("dark/32/brush.png", lines)
     == ["dark/16/brush.png goes.", "  light/16/brush.png stands in, with the same bytes."]
   expect why("x", lines) == ["x is left alone.", "  No listed lookup tries it."]
@@ -59,7 +59,7 @@ test "a survivor is surprising if it has a twin, or if no lookup needs it" {
 }
 
 test "a file that a lookup only reached through a link has that link's stand-in" {
-  lines: List<Str> = [
+  lines: List<Text> = [
     "light/16/brush.png = a",
     "dark/16/brush.png -> edit.png",
     "dark/16/edit.png = a",
@@ -70,7 +70,7 @@ test "a file that a lookup only reached through a link has that link's stand-in"
 }
 
 test "says nothing about copies that no lookup tries" {
-  lines: List<Str> = ["contrast/16/brush.png = a", "light/16/nib.png = a"]
+  lines: List<Text> = ["contrast/16/brush.png = a", "light/16/nib.png = a"]
   expect why("contrast/16/brush.png", lines)[2]
     == "  Of the files that lookups try, no other that stays has the same bytes."
   expect why("contrast/16/brush.png", lines + ["contrast/16/edit.png = a"])[2]
@@ -79,7 +79,7 @@ test "says nothing about copies that no lookup tries" {
 }
 
 test "a file or folder that lookups use through a link isn't called untried" {
-  lines: List<Str> = [
+  lines: List<Text> = [
     "light/16/brush.png -> alias.png",
     "light/16/alias.png -> art.png",
     "light/16/art.png = a",

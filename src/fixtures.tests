@@ -27,7 +27,7 @@ pub fn three_themes() -> Config { config.parse(config_json) }
 
 // Builds a tree from lines such as "light/16/brush.png" and "dark/16 -> ../light/16". Each file has
 // 100 bytes.
-pub fn tree_of(lines: [Str]) -> Tree {
+pub fn tree_of(lines: [Text]) -> Tree {
   var nodes = Map<Text, Node>()
   for line in lines {
     (path, target) = line.cut_text(" -> ")
@@ -41,33 +41,40 @@ pub fn tree_of(lines: [Str]) -> Tree {
   Tree { nodes }
 }
 
-pub fn tree_with_themes(config: Config, lines: [Str]) -> Tree {
-  var tree = tree_of(lines.map(line => line.cut_text(" = ").0))
+// Like `tree_of`, with a folder for each theme too.
+pub fn tree_with_themes(lines: [Text], config: Config = three_themes()) -> Tree {
+  var tree = tree_of(lines)
   for theme, _ in config.themes { tree.nodes[theme] = :folder }
   tree
 }
 
-fn word_at(lines: [Str], path: Str) -> Text {
-  lines.filter_map(line => line.strip_prefix("{path} = "))[0]
+// Returns the lines for a chain of links, from `path` to the name `end` beside it.
+pub fn chain(path: Str, end: Str, length: Int) -> List<Text> {
+  List.filled_by(length, at => {
+    link = if at == 0 { "{path}" } else { "{path}-{at}" }
+    text = if at == length - 1 { "{end}" } else { "{tree.last_part(path)}-{at + 1}" }
+    "{link} -> {text}"
+  })
 }
 
-// Surveys lines such as "light/16/brush.png = red", where a word stands for the file's bytes.
-pub fn survey_of(config: Config, lines: [Str]) -> Survey {
-  var gallery = Gallery.new()
-  tree = tree_with_themes(config, lines)
-  survey.take_survey(config, tree, path => gallery.number(word_at(lines, path).bytes))
+// Here a file's line is like "light/16/brush.png = red". Its bytes are that word, padded to 100.
+pub fn world_of(config: Config, lines: [Text]) -> World {
+  var world = World { config, files: Map(), links: Map() }
+  for line in lines {
+    if line.cut_text(" -> ") is (path, some(text)) {
+      world.links[path] = text
+    } else {
+      (path, some(word)) = line.cut_text(" = ") else panic("{line} has no picture")
+      world.files[path] = word.pad_end(100)
+    }
+  }
+
+  world
 }
 
-// Like `survey_of`, for the copy with no links.
-pub fn flat_of(config: Config, lines: [Str]) -> Flat {
-  var gallery = Gallery.new()
-  tree = tree_with_themes(config, lines)
-  flat.take_survey(config, tree, path => gallery.number(word_at(lines, path).bytes))
-}
-
-fn tree_of_world(world: World) -> Tree {
+pub fn tree_of_world(world: World) -> Tree {
   lines = world.files.keys() + world.links.map((path, target) => "{path} -> {target}")
-  var tree = tree_with_themes(world.config, lines.map(line => line[..]))
+  var tree = tree_with_themes(lines, world.config)
   for path, contents in world.files { tree.nodes[path] = :file(contents.size) }
   tree
 }
@@ -78,11 +85,14 @@ pub fn survey_world(world: World) -> Survey {
   survey.take_survey(world.config, tree, path => gallery.number(world.files[path].bytes))
 }
 
+// Like `survey_world`, for the copy with no links.
 pub fn flat_world(world: World) -> Flat {
   var gallery = Gallery.new()
   tree = tree_of_world(world)
   flat.take_survey(world.config, tree, path => gallery.number(world.files[path].bytes))
 }
+
+pub fn survey_of(config: Config, lines: [Text]) -> Survey { survey_world(world_of(config, lines)) }
 
 pub fn after(take start: World, change: Change) -> World {
   var world = start

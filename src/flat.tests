@@ -1,11 +1,12 @@
-import ./fixtures { flat_of, three_themes, tree_of }
+import ./fixtures { flat_world, three_themes, tree_of, world_of }
 
-fn copies(lines: [Str]) -> List<Text> {
+fn copies(lines: [Text]) -> List<Text> {
   find_sources(tree_of(lines)).map((path, source) => "{path} from {source}").sorted()
 }
 
-fn problem(lines: [Str]) -> Text {
-  _ = flat_of(three_themes(), lines) catch catalog.Unusable(e) { return e.problems.join("\n") }
+fn problem(lines: [Text]) -> Text {
+  world = world_of(three_themes(), lines)
+  _ = flat_world(world) catch catalog.Unusable(e) { return e.problems.join("\n") }
   "none"
 }
 
@@ -53,11 +54,12 @@ test "what a plan refuses is refused, though a copy would have no such link" {
 }
 
 test "the survey has an icon for each path that a lookup tries, with its full size" {
-  survey = flat_of(three_themes(), [
+  world = world_of(three_themes(), [
     "art.png = a",
     "light/16/brush.png -> ../../art.png",
     "light/32 -> 16",
-  ]).survey
+  ])
+  survey = flat_world(world).survey
   expect survey.ids().map(id => "{survey.path(id)} {survey.size(id)} {survey.pictures[id]}")
     == ["light/16/brush.png 100 0", "light/32/brush.png 100 0"]
 }

@@ -1,11 +1,11 @@
 import ./fixtures { tree_of }
 
-fn kept(patterns: [Text], lines: [Str]) -> List<Text> {
+fn kept(patterns: [Text], lines: [Text]) -> List<Text> {
   find(tree_of(lines), patterns).keys().sorted()
 }
 
 test "a star stands for any run of characters in one name, even an empty one" {
-  lines: List<Str> = ["a/app.png", "a/app-é.png", "a/app/x.png", "a/my-app.png", "b/.png", "c.png"]
+  lines: List<Text> = ["a/app.png", "a/app-é.png", "a/app/x.png", "a/my-app.png", "b/.png", "c.png"]
   expect kept(["*/app*.png"], lines) == ["a/app-é.png", "a/app.png"]
   expect kept(["b/*"], lines) == ["b/.png"]
   expect kept([each("*.png", "**.png")], lines) == ["c.png"]
@@ -23,7 +23,7 @@ test "a folder keeps all that's below it, and nothing beside it" {
 }
 
 test "links to folders are followed, in the pattern and below it, even round in a circle" {
-  lines: List<Str> = ["a/pen", "a/nib", "b -> a", "c/d -> ../b", "e/up -> ..", "logo"]
+  lines: List<Text> = ["a/pen", "a/nib", "b -> a", "c/d -> ../b", "e/up -> ..", "logo"]
   expect kept(["b/pen"], lines) == ["a/pen"]
   expect kept([each("b", "c", "c/*/*")], lines) == ["a/nib", "a/pen"]
   expect kept(["e"], lines) == ["a/nib", "a/pen", "logo"]
@@ -40,7 +40,7 @@ test "a file goes by the first pattern that keeps it, and the later ones aren't 
 }
 
 test "nothing named .git is kept, and nor is a link to it" {
-  lines: List<Str> = ["a/.git", "a/.gitignore", "a/history -> .git", "a/b/.git -> ../.gitignore"]
+  lines: List<Text> = ["a/.git", "a/.gitignore", "a/history -> .git", "a/b/.git -> ../.gitignore"]
   expect kept([each("a", "a/*")], lines) == ["a/.gitignore"]
 }
 

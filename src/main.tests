@@ -868,14 +868,10 @@ test "an icon whose link is the 41st is refused, even if there's nothing to slim
     draw("light/real/nib.png", "a")
     draw("dark/16/nib.png", each("a", "b"))
     in_icons(folder => {
-      var chain = List.filled_by(41, number => "l{number}")
-      chain[0] = "16"
-      chain[40] = "real"
-      for at in 0..40 {
-        file_details.make_symlink_below(folder, "light/{chain[at]}", chain[at + 1])
+      for line in fixtures.chain("light/16", "real", 40) + ["light/real/pen.png -> nib.png"] {
+        (path, some(text)) = line.cut_text(" -> ") else panic("{line} isn't a link")
+        file_details.make_symlink_below(folder, path, text)
       }
-
-      file_details.make_symlink_below(folder, "light/real/pen.png", "nib.png")
     })
 
     for command in ["plan icons", "apply icons"] {

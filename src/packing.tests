@@ -1,8 +1,8 @@
 import ./config { Config, Folder, Theme }
-import ./fixtures { after, survey_of, survey_world, three_themes }
+import ./fixtures { after, flat_world, survey_of, survey_world, three_themes, world_of }
 import ./model { World }
 
-fn left_out(lines: [Str], config: Config = three_themes()) -> List<Text> {
+fn left_out(lines: [Text], config: Config = three_themes()) -> List<Text> {
   survey = survey_of(config, lines)
   make(survey).left_out.map(id => "{survey.path(id)}").sorted()
 }
@@ -13,8 +13,7 @@ fn set(theme: Str, name: Str, style: Str) -> List<Text> {
 }
 
 fn sets_left_out(sets: [List<Text>], config: Config = three_themes()) -> List<Text> {
-  lines = sets.flat_map(set => set)
-  left_out(lines.map(line => line[..]), config)
+  left_out(sets.flat_map(set => set), config)
 }
 
 test "a set goes whole where none of it could go alone" {
@@ -70,7 +69,7 @@ test "of two sets that cover for each other, the one with a kept icon stays" {
 test "a pattern keeps the copy that takes a link's place, and not the original too" {
   config = Config { ..three_themes(), keep: [each("light/16", "light/16/brush.png")] }
   link = each("light/16 -> 32", "light/16/brush.png -> ../32/brush.png")
-  survey = fixtures.flat_of(config, ["light/32/brush.png = a", link]).survey
+  survey = flat_world(world_of(config, ["light/32/brush.png = a", link])).survey
   expect make(survey).left_out.map(id => "{survey.path(id)}") == ["light/32/brush.png"]
 }
 

@@ -3,7 +3,7 @@ import ./config { Config, Theme }
 import ./fixtures { after, survey_of, survey_world, three_themes }
 import ./model { World }
 
-fn steps(lines: [Str], config: Config = three_themes()) -> List<Text> {
+fn steps(lines: [Text], config: Config = three_themes()) -> List<Text> {
   survey = survey_of(config, lines)
   plan = make(survey)
   plan.steps().map(id => match plan.fates[id] {
@@ -13,7 +13,7 @@ fn steps(lines: [Str], config: Config = three_themes()) -> List<Text> {
   })
 }
 
-fn removals(lines: [Str], config: Config = three_themes()) -> List<Text> {
+fn removals(lines: [Text], config: Config = three_themes()) -> List<Text> {
   steps(lines, config).filter_map(step => step.strip_prefix("remove ").map(path => "{path}"))
 }
 
@@ -26,7 +26,7 @@ test "a copy goes if a nearby size, a shorter name or a parent theme has the sam
 }
 
 test "a copy stays if the search would find something else before its twin" {
-  lines: List<Str> = ["light/16/brush.png = a", "dark/16/brush.png = a", "dark/32/brush.png = b"]
+  lines: List<Text> = ["light/16/brush.png = a", "dark/16/brush.png = a", "dark/32/brush.png = b"]
   expect removals(lines) == []
   expect removals(lines, Config { ..three_themes(), order: [:theme, :size] })
     == ["dark/16/brush.png"]
@@ -101,7 +101,7 @@ test "a kept copy stays, and the one that it covers for goes instead" {
 }
 
 test "a kept link holds its file in place, but a kept file doesn't hold a link to it" {
-  lines: List<Str> = [
+  lines: List<Text> = [
     "light/16/edit-copy.png = a",
     "light/16/edit.png = b",
     "light/32/edit.png -> ../16/edit.png",
@@ -200,7 +200,7 @@ test "a copy stays if it's only needed when two optional themes are there and a 
   var config = Config { ..three_themes(), order: [:theme, :size] }
   for name in ["first", "second", "third"] { config.themes[name] = Theme { optional: true } }
   config.themes["ink"] = Theme { parents: ["first", "second", "third", "light"] }
-  lines: List<Str> = [
+  lines: List<Text> = [
     "first/16/brush.png = a",
     "first/32/brush.png = a",
     "second/16/brush.png = a",
@@ -214,7 +214,7 @@ test "a copy stays if it's needed when the theme that's asked for isn't installe
   var config = Config { ..three_themes(), sizes: [16], order: [:theme, :size] }
   config.themes["dark"] = Theme {}
   config.themes["contrast"] = Theme { parents: ["dark", "light"], optional: true }
-  lines: List<Str> = [
+  lines: List<Text> = [
     "contrast/16/brush.png = c",
     "dark/16/brush.png = a",
     "dark/32/brush.png = a",

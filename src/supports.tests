@@ -1,6 +1,6 @@
 import ./fixtures { survey_of, three_themes }
 
-fn supports_of(path: Str, lines: [Str]) -> List<Text> {
+fn supports_of(path: Str, lines: [Text]) -> List<Text> {
   survey = survey_of(three_themes(), lines)
   find(survey, plan.make(survey))[path].sorted()
 }
@@ -32,6 +32,6 @@ test "an icon that no lookup reaches relies on what hides it" {
 }
 
 test "a new link relies on its target" {
-  lines: List<Str> = ["light/16/brush.png = a", "light/16/edit-copy.png = a"]
+  lines: List<Text> = ["light/16/brush.png = a", "light/16/edit-copy.png = a"]
   expect supports_of("light/16/edit-copy.png", lines) == ["light/16/brush.png"]
 }

@@ -1,4 +1,4 @@
-import ./fixtures { three_themes, tree_of }
+import ./fixtures { chain, three_themes, tree_of }
 
 fn fault_of(link: Str, target: Str) -> LinkFault? {
   tree_of(["light/16/a.png", "contrast/16/a.png", "{link} -> {target}"])
@@ -34,9 +34,8 @@ test "a link may only depend on an optional theme from inside it" {
 }
 
 test "a chain of 40 links is the longest that the system follows" {
-  var tree = tree_of(["0"])
-  for n in 1..=41 { tree.nodes["{n}"] = :link("{n - 1}") }
-  expect tree.bad_links(three_themes()) == [BadLink { path: "41", fault: :loops }]
+  tree = tree_of(chain("link", "end", 41) + ["end"])
+  expect tree.bad_links(three_themes()) == [BadLink { path: "link", fault: :loops }]
 }
 
 test "a relative target is short, and leads to the file" {
