@@ -276,7 +276,7 @@ fn complain(exit_code: u8, messages: [Text]) -> u8 {
   exit_code
 }
 
-fn main() -> u8 {
+pub fn main() -> u8 {
   options = cli.read<Options>("iconslim", prints_help: false) catch e {
     if e.reason is not :help { return complain(2, ["{e} (see --help)"]) }
     print(e.help.map(line => "{line}")) catch cause { return complain(1, ["{cause}"]) }

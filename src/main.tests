@@ -1,36 +1,21 @@
 // These tests run the real main on a simulated machine.
 import file_details
+import json
 import sim
 import server/scenarios {
   CommandResult, check_concurrent, main_host, read_file, remove_file, run_command, start_command,
   write_file,
 }
-import ./fixtures { config_json }
-
-// Each picture is its word, padded to 100 bytes.
-fn draw(path: Str, picture: Str) { write_file("icons/{path}", picture.pad_end(100)) }
-
-fn with_icons(scene: fn()) {
-  scenarios.run(main, autostart: false, files: [("icons/iconslim.json", config_json)], () => {
-    draw("light/16/brush.png", "brush")
-    draw("light/32/brush.png", "big brush")
-    draw("light/16/edit.png", "pencil")
-    draw("light/16/edit-copy.png", "pencil")
-    draw("dark/16/brush.png", "brush")
-    draw("dark/32/brush.png", "pale brush")
-    draw("contrast/16/edit-copy.png", "pencil")
-    scene()
-  })
-}
-
-fn printed(lines: [Str]) -> CommandResult { CommandResult { stdout: lines.join("\n") + "\n" } }
-
-fn refused(exit_code: Int, message: Str) -> CommandResult {
-  CommandResult { exit_code, stderr: "iconslim: {message}\n" }
+import ./config { Theme }
+import ./fixtures { chain, three_themes }
+import ./scenes {
+  add_links, configure, contents_of, draw, exists, folders, keeps_no_file, masters_config,
+  names_here, on_machine, only_light, pen_config, printed, refused, with_config, with_master,
+  with_pens, with_three_themes,
 }
 
 test "lookup shows the files that are tried" with scenarios {
-  with_icons(() => {
+  with_three_themes(() => {
     expect run_command("lookup icons edit-copy --theme contrast --size 32") == printed([
       "uses contrast/16/edit-copy.png",
       "then light/16/edit-copy.png",
@@ -45,7 +30,7 @@ test "lookup shows the files that are tried" with scenarios {
 }
 
 test "mistakes in the arguments and the configuration are reported" with scenarios {
-  with_icons(() => {
+  with_three_themes(() => {
     expect run_command("lookup icons pen --theme sepia --size 16")
       == refused(2, "there's no theme sepia")
     expect run_command("lookup icons pen --theme dark --size 16 --without light")
@@ -53,14 +38,14 @@ test "mistakes in the arguments and the configuration are reported" with scenari
     expect run_command("lookup nowhere pen --theme dark --size 16")
       == refused(1, `"nowhere": no such file or folder`)
 
-    write_file("other.json", config_json.replace("[16, 32]", "[]"))
+    configure(Config { ..three_themes(), sizes: [] }, "other.json")
     expect run_command("lookup icons pen --theme dark --size 16 --config other.json")
       == refused(2, `in the configuration, "sizes" is empty`)
   })
 }
 
 test "help is printed, and a mistake in the command line points to it" with scenarios {
-  with_icons(() => {
+  with_three_themes(() => {
     help = run_command("plan --help")
     expect help.exit_code == 0 and help.stdout.starts_with("usage: iconslim plan [options] ICONS\n")
     expect run_command("plan icons --fast") == refused(2, "unknown option --fast (see --help)")
@@ -68,7 +53,7 @@ test "help is printed, and a mistake in the command line points to it" with scen
 }
 
 test "plan previews the changes and the savings" with scenarios {
-  with_icons(() => {
+  with_three_themes(() => {
     draw("light/16/pen\u{1b}.png", "pen")
     draw("light/32/edit.png", "old pencil")
     expect run_command("plan icons") == printed([
@@ -91,14 +76,8 @@ test "plan previews the changes and the savings" with scenarios {
 }
 
 test "a picture isn't called lost if a file that no lookup tries has it too" with scenarios {
-  config = `
-    {
-      "themes": {"light": {}}, "names": ["pen"], "sizes": [16], "scales": [1],
-      "folders": [{"path": "16", "size": 16}, {"path": "32", "size": 32}],
-      "extensions": ["png"], "order": ["size"]
-    }
-    `
-  scenarios.run(main, autostart: false, files: [("icons/iconslim.json", config)], () => {
+  config = Config { ..pen_config(), themes: only_light(), sizes: [16], order: [:size] }
+  with_config(config, () => {
     draw("light/16/pen.png", "small pen")
     draw("light/32/pen.png", "pen")
     (drawn, warning) = each(("pen", ""), ("nib", ", and NO COPY of its picture stays"))
@@ -109,15 +88,15 @@ test "a picture isn't called lost if a file that no lookup tries has it too" wit
 }
 
 test "a configuration that matches no files changes nothing" with scenarios {
-  with_icons(() => {
-    write_file("icons/iconslim.json", config_json.replace("png", "svg"))
+  with_three_themes(() => {
+    configure(Config { ..three_themes(), extensions: ["svg"] })
     expect run_command("plan icons")
       == printed(["Checked 12 lookups, of which 12 found nothing.", "There's nothing to slim."])
   })
 }
 
 test "why explains each file that's named" with scenarios {
-  with_icons(() => {
+  with_three_themes(() => {
     expect run_command("why icons dark/32/brush.png iconslim.json") == printed([
       "dark/32/brush.png stays.",
       "  If it went, brush in dark at 32@1x would find dark/16/brush.png, which is another picture.",
@@ -155,10 +134,8 @@ fn draw_hidden_picture() {
   draw("dark/32/edit.png", "hidden")
 }
 
-fn exists(path: Str) -> Bool { read_file("icons/{path}") is not none }
-
 test "apply makes the changes that plan showed, and then there's nothing to do" with scenarios {
-  with_icons(() => {
+  with_three_themes(() => {
     before = pictures()
     preview = run_command("plan icons").stdout
     expect exists("contrast/16/edit-copy.png")
@@ -177,7 +154,7 @@ test "apply makes the changes that plan showed, and then there's nothing to do" 
 }
 
 test "whatever fails during apply, no picture changes, and another run finishes" with scenarios {
-  with_icons(() => {
+  with_three_themes(() => {
     draw_hidden_picture()
     before = pictures()
     simulate(() => _ = run_command("apply icons"))
@@ -190,7 +167,7 @@ test "whatever fails during apply, no picture changes, and another run finishes"
 }
 
 test "apply says how far it got if the disk can't make links" with scenarios {
-  with_icons(() => {
+  with_three_themes(() => {
     before = pictures()
     main_host().edit_disk(disk => disk.supports_links = false)
     result = run_command("apply icons")
@@ -206,53 +183,9 @@ table Concurrent | arguments: Str {
 
 test "two commands at once act as if one ran after the other" with scenarios {
   set_time_limit(120s)
-  with_icons(() => check_concurrent(each(Concurrent.all).arguments, each(Concurrent.all).arguments))
-}
-
-const pen_config = `
-  {
-    "themes": {"light": {}, "dark": {"parents": ["light"]}},
-    "names": ["pen"], "sizes": [16, 32], "scales": [1],
-    "folders": [{"path": "16", "size": 16}, {"path": "32", "size": 32}],
-    "extensions": ["png"], "order": ["size", "name", "theme"]
-  }
-  `
-
-// Dark's pens can only go together.
-fn with_pens(scene: fn()) {
-  files: List<(Str, [u8])> = [("icons/iconslim.json", pen_config), ("icons/LICENSE", "free\n")]
-  scenarios.run(main, autostart: false, files: files, () => {
-    for theme in ["light", "dark"] {
-      draw("{theme}/16/pen.png", "a")
-      draw("{theme}/32/pen.png", "b")
-    }
-
-    scene()
-  })
-}
-
-fn in_icons(change: fn(io.Folder) fails io.Error) {
-  main_host().run_function(() => {
-    change(io.Folder.open_to_edit("icons")) catch e { panic("{e}") }
-  })
-}
-
-// The simulated machine comes with a folder named data.
-fn names_here() -> List<Text> {
-  names = main_host().run_function(() => io.list_names(".") catch e { panic("{e}") })
-  names.filter(name => name != "data")
-}
-
-// Describes all that's below a folder.
-fn contents_of(top: Path) -> List<Text> {
-  main_host().run_function(() => {
-    io.walk(top, _ => true).map(entry => match entry.stat.kind {
-      :file => "{entry.name}: {io.read_text(entry.path).trim()}"
-      else => "{entry.name} is a {entry.stat.kind.name}"
-    }) catch e {
-      panic("{e}")
-    }
-  })
+  with_three_themes(
+    () => check_concurrent(each(Concurrent.all).arguments, each(Concurrent.all).arguments)
+  )
 }
 
 fn packed_pens() -> List<Text> {
@@ -261,7 +194,7 @@ fn packed_pens() -> List<Text> {
     "dark is a folder",
     "dark/16 is a folder",
     "dark/32 is a folder",
-    "iconslim.json: {pen_config.trim()}",
+    "iconslim.json: {json.encode(pen_config())}",
     "light is a folder",
     "light/16 is a folder",
     "light/16/pen.png: a",
@@ -271,21 +204,10 @@ fn packed_pens() -> List<Text> {
 }
 
 test "plan --pack lists what's left out and what's left alone" with scenarios {
-  config = `
-    {
-      "themes": {
-        "light": {},
-        "dark": {"parents": ["light"], "optional": true},
-        "contrast": {"parents": ["dark"]}
-      },
-      "names": ["brush", "pen"], "sizes": [16, 32], "scales": [1],
-      "folders": [
-        {"path": "16", "size": 16}, {"path": "32", "size": 32}, {"path": "512", "size": 512}
-      ],
-      "extensions": ["png"], "order": ["size", "name", "theme"]
-    }
-    `
-  scenarios.run(main, autostart: false, files: [("icons/iconslim.json", config)], () => {
+  var config = Config { ..pen_config(), names: ["brush", "pen"], folders: folders([16, 32, 512]) }
+  config.themes["dark"] = Theme { parents: ["light"], optional: true }
+  config.themes["contrast"] = Theme { parents: ["dark"] }
+  with_config(config, () => {
     for (theme, name, small, large) in [
       ("light", "pen", "a", "b"),
       ("dark", "pen", "c", "d"),
@@ -316,7 +238,7 @@ test "plan --pack lists what's left out and what's left alone" with scenarios {
 
 test "a pack's totals keep their form when there are no icons" with scenarios {
   with_pens(() => {
-    write_file("icons/iconslim.json", pen_config.replace("png", "svg"))
+    configure(Config { ..pen_config(), extensions: ["svg"] })
     expect run_command("plan icons --pack") == printed([
       "Checked 4 lookups, of which 4 found nothing. No answer changes.",
       "Would pack 0 of 0 icons, saving 0 of 0 bytes (0%).",
@@ -327,7 +249,7 @@ test "a pack's totals keep their form when there are no icons" with scenarios {
 test "a file that can't be read is named, even if it isn't an icon" with scenarios {
   with_pens(() => {
     path = each("LICENSE", "dark/16/pen.png")
-    in_icons(folder => file_details.set_metadata(folder, path, mode: 0))
+    on_machine(() => file_details.set_metadata(io.Folder.open_to_edit("icons"), path, mode: 0))
     expect run_command(each("plan icons --pack", "pack icons out"))
       == refused(1, "\"icons/{path}\": access is denied")
     expect names_here() == ["icons"]
@@ -376,7 +298,7 @@ test "why --pack explains files that go, stay or are left alone" with scenarios 
 test "pack writes the copy that plan --pack showed, and changes nothing else" with scenarios {
   with_pens(() => {
     write_file("icons/.git/HEAD", "main")
-    in_icons(folder => file_details.make_symlink_below(folder, "dark/.iconslim-draft", "gone"))
+    add_links(["dark/.iconslim-draft -> gone"])
     before = contents_of("icons")
     preview = run_command("plan icons --pack")
     expect names_here() == ["icons"]
@@ -401,15 +323,11 @@ test "pack writes the copy that plan --pack showed, and changes nothing else" wi
 test "pack refuses a name that's taken, or that's inside the icon folder" with scenarios {
   with_pens(() => {
     write_file("file", "mine")
-    main_host().run_function(() => {
-      {
-        io.make_folders("empty")
-        file_details.make_symlink("icons", "alias")
-        file_details.make_symlink("icons/new", "dangling")
-        file_details.make_symlink("loop", "loop")
-      } catch e {
-        panic("{e}")
-      }
+    on_machine(() => {
+      io.make_folders("empty")
+      file_details.make_symlink("icons", "alias")
+      file_details.make_symlink("icons/new", "dangling")
+      file_details.make_symlink("loop", "loop")
     })
 
     before = contents_of(".")
@@ -482,34 +400,8 @@ test "a pack and an apply at once act as if one ran after the other" with scenar
   })
 }
 
-const masters_config = `
-  {
-    "themes": {"light": {}, "dark": {"parents": ["light"]}},
-    "names": ["pen"], "sizes": [16], "scales": [1],
-    "folders": [{"path": "16", "size": 16}, {"path": "512", "size": 512}],
-    "extensions": ["png"], "order": ["size", "name", "theme"]
-  }
-  `
-
-// `patterns` is the inside of a JSON list.
-fn keep(patterns: Str, config: Str) {
-  write_file("icons/iconslim.json", config.replace(`"order"`, "\"keep\": [{patterns}], \"order\""))
-}
-
-// No lookup reaches the master.
-fn with_master(patterns: Str, scene: fn()) {
-  scenarios.run(main, autostart: false, () => {
-    keep(patterns, masters_config)
-    draw("light/16/pen.png", "a")
-    draw("dark/16/pen.png", "a")
-    write_file("icons/light/512/pen.png", "m".repeat(300))
-    write_file("icons/dark/index.theme", "dark\n")
-    scene()
-  })
-}
-
 test "apply leaves a kept master, and why names its pattern" with scenarios {
-  with_master(`"*/512"`, () => {
+  with_master(["*/512"], () => {
     expect run_command("apply icons") == printed([
       "Changes:",
       "  remove dark/16/pen.png: light/16/pen.png stands in",
@@ -529,21 +421,18 @@ test "apply leaves a kept master, and why names its pattern" with scenarios {
 }
 
 test "an empty list of patterns is the same as none" with scenarios {
-  with_master("", () => {
+  with_three_themes(() => {
     command = each("plan icons", "plan icons --pack")
     result = run_command(command)
-    write_file("icons/iconslim.json", masters_config)
+    configure(three_themes())
+    expect read_file("icons/iconslim.json")?.contains(`"keep":[]`) == true
     expect result.exit_code == 0 and result == run_command(command)
   })
 }
 
-fn keeps_no_file(pattern: Str) -> Text {
-  "in the configuration, the pattern \"{pattern}\" keeps no file"
-}
-
 test "a pattern that keeps no file stops every command but lookup" with scenarios {
-  (patterns, typo) = each((`"light/16", "*/521"`, "*/521"), (`"*.png"`, "*.png"), (`""`, ""))
-  with_master(patterns, () => {
+  typo = each("*/521", "*.png", "")
+  with_master(each(["light/16", typo], [typo]), () => {
     before = contents_of(".")
     for command in [
       "plan icons",
@@ -563,25 +452,18 @@ test "a pattern that keeps no file stops every command but lookup" with scenario
 }
 
 test "each mistyped pattern is named, once the links are sound" with scenarios {
-  with_master(`"ligth", "dark/*.theme", "*/521"`, () => {
+  with_master(["ligth", "dark/*.theme", "*/521"], () => {
     command = each("apply icons", "pack icons out")
     expect run_command(command)
       == refused(2, "{keeps_no_file("ligth")}\niconslim: {keeps_no_file("*/521")}")
-    in_icons(folder => file_details.make_symlink_below(folder, "light/521", "gone"))
+    add_links(["light/521 -> gone"])
     expect run_command(command) == refused(1, "the link light/521 dangles")
   })
 }
 
 test "twins link to a kept copy, and among several to the usual one" with scenarios {
-  config = `
-    {
-      "themes": {"light": {}}, "names": ["app", "box", "pen"], "sizes": [16], "scales": [1],
-      "folders": [{"path": "16", "size": 16}],
-      "extensions": ["png"], "order": ["size", "name", "theme"]
-    }
-    `
-  scenarios.run(main, autostart: false, () => {
-    keep(`"light/*/app*.png"`, config.replace(`"box", `, ""))
+  config = Config { ..pen_config(), themes: only_light(), sizes: [16], folders: folders([16]) }
+  with_config(Config { ..config, names: ["app", "pen"], keep: ["light/*/app*.png"] }, () => {
     for name in ["app", "pen"] { draw("light/16/{name}.png", "a") }
     expect run_command("plan icons") == printed([
       "Changes:",
@@ -591,7 +473,12 @@ test "twins link to a kept copy, and among several to the usual one" with scenar
       "Would remove 0 of 2 icons and link 1, saving 93 of 200 bytes (46%).",
     ])
 
-    keep(`"light/16/app.png", "light/16/box.png"`, config)
+    configure(Config {
+      ..config,
+      names: ["app", "box", "pen"],
+      keep: ["light/16/app.png", "light/16/box.png"],
+    })
+
     draw("light/16/box.png", "a")
     expect run_command("plan icons") == printed([
       "Changes:",
@@ -604,8 +491,7 @@ test "twins link to a kept copy, and among several to the usual one" with scenar
 }
 
 test "a pack has a kept icon, and leaves out the rest of its set" with scenarios {
-  scenarios.run(main, autostart: false, () => {
-    keep(`"dark/16"`, pen_config)
+  with_config(Config { ..pen_config(), keep: ["dark/16"] }, () => {
     for folder in ["light/16", "dark/16", "dark/32"] { draw("{folder}/pen.png", "a") }
     expect run_command("pack icons out") == printed([
       "Left out:",
@@ -619,8 +505,8 @@ test "a pack has a kept icon, and leaves out the rest of its set" with scenarios
 }
 
 test "why --pack names the first pattern, and says nothing of a kept icon's set" with scenarios {
-  scenarios.run(main, autostart: false, () => {
-    keep(`"*/32", "light/32/pen.png"`, pen_config.replace(`, "dark": {"parents": ["light"]}`, ""))
+  config = Config { ..pen_config(), themes: only_light(), keep: ["*/32", "light/32/pen.png"] }
+  with_config(config, () => {
     draw("light/16/pen.png", "a")
     for name in ["pen", "old"] { draw("light/32/{name}.png", "b") }
     expect run_command("why icons light/32/pen.png light/16/pen.png light/32/old.png --pack")
@@ -639,15 +525,11 @@ type Edit = rewrite | replace | delete
 
 // Unless it's deleted, the configuration then keeps every file.
 fn Edit.make(self, config: Path) {
-  keeping_all = masters_config.replace(`"order"`, `"keep": ["*"], "order"`)
-  main_host().run_function(() => {
-    match self {
-      :rewrite => io.open_to_write(config).write_at(0, keeping_all)
-      :replace => io.save(config, keeping_all)
-      :delete => io.remove(config)
-    } catch e {
-      panic("{e}")
-    }
+  keeping_all = json.encode(masters_config(keep: ["*"]))
+  on_machine(() => match self {
+    :rewrite => io.open_to_write(config).write_at(0, keeping_all)
+    :replace => io.save(config, keeping_all)
+    :delete => io.remove(config)
   })
 }
 
@@ -663,11 +545,11 @@ test "whenever its configuration is edited, apply starts no more changes, and na
   set_time_limit(120s)
   (config, option) = each_config()
   (change, has_work) = (each(Edit.all), each(true, false))
-  with_master("", () => {
+  with_master([], () => {
     var operation = 0, has_been_read = false
     loop {
       operation += 1
-      write_file("{config}", masters_config)
+      configure(masters_config(), "{config}")
       for (path, picture) in [("dark/16/pen.png", "a"), ("light/512/pen.png", "m")] {
         if has_work { draw(path, picture) } else if exists(path) { remove_file("icons/{path}") }
       }
@@ -700,11 +582,11 @@ test "whenever its configuration is edited, apply starts no more changes, and na
 test "if a master is kept before the copying ends, there's no pack without it" with scenarios {
   set_time_limit(120s)
   (config, option) = each_config()
-  with_master("", () => {
+  with_master([], () => {
     var operation = 0
     loop {
       operation += 1
-      write_file("{config}", masters_config)
+      configure(masters_config(), "{config}")
       (result, copied) = sim.pause_at_file_operation(
         operation,
         1m,
@@ -718,7 +600,7 @@ test "if a master is kept before the copying ends, there's no pack without it" w
       if copied != 0 { break }
       if result.exit_code == 0 {
         expect count_icons("out") == count_icons("icons")
-        main_host().run_function(() => io.remove_tree("out") catch e { panic("{e}") })
+        on_machine(() => io.remove_tree("out"))
       } else {
         expect result.exit_code == 1 and result.stderr.contains("{config}")
         expect not names_here().has("out")
@@ -728,9 +610,8 @@ test "if a master is kept before the copying ends, there's no pack without it" w
 }
 
 // The icon folder is a git worktree, and light is a submodule.
-fn with_worktree(patterns: Str, scene: fn()) {
-  scenarios.run(main, autostart: false, () => {
-    keep(patterns, masters_config)
+fn with_worktree(keep: [Text], scene: fn()) {
+  with_config(masters_config(keep), () => {
     for theme in ["light", "dark"] { draw("{theme}/16/pen.png", "a") }
     write_file("icons/dark/index.theme", "dark\n")
     write_file("icons/.git", "gitdir: ../repo/.git/worktrees/icons\n")
@@ -740,7 +621,7 @@ fn with_worktree(patterns: Str, scene: fn()) {
 }
 
 test "a file named .git isn't packed or explained, though similar names are" with scenarios {
-  with_worktree(`"light"`, () => {
+  with_worktree(["light"], () => {
     write_file("icons/.gitignore", "*.bak\n")
     write_file("icons/light/old.git", "notes\n")
     expect run_command("pack icons out") == printed([
@@ -769,14 +650,14 @@ test "a file named .git isn't packed or explained, though similar names are" wit
 }
 
 test "a pattern that only matches a file named .git keeps no file" with scenarios {
-  with_worktree(`"*/.git"`, () => {
+  with_worktree(["*/.git"], () => {
     expect run_command("apply icons") == refused(2, keeps_no_file("*/.git"))
   })
 }
 
 test "apply leaves files named .git where they are" with scenarios {
-  with_worktree("", () => {
-    write_file("slim.json", masters_config)
+  with_worktree([], () => {
+    configure(masters_config(), "slim.json")
     remove_file("icons/iconslim.json")
     expect run_command("apply icons --config slim.json") == printed([
       "Changes:",
@@ -800,26 +681,23 @@ table GitKind    | target: Str? {
 test "whatever is named .git, every command treats it as it does such a folder" with scenarios {
   set_time_limit(120s)
   kind = each(GitKind.all)
-  patterns = each("", `"art"`, `"*/.git"`)
+  patterns: List<Text> = each([], ["art"], ["*/.git"])
   with_master(patterns, () => {
     commands = ["plan icons", "plan icons --pack", "why icons art/.git", "pack icons out"]
     write_file("icons/art/.git/HEAD", "main")
     expected = commands.map(command => run_command(command))
     packed = if expected[3].exit_code == 0 { contents_of("out") } else { [] }
-    main_host().run_function(() => {
-      {
-        io.remove_tree("out")
-        io.remove_tree("icons/art/.git")
-        if kind.target is some(target) {
-          file_details.make_symlink_below(io.Folder.open_to_edit("icons"), "art/.git", target)
-        } else {
-          io.save("icons/art/.git", "m".repeat(300))  // This is no copy of the master.
-          if kind == :unreadable { file_details.chmod("icons/art/.git", 0) }
-        }
-      } catch e {
-        panic("{e}")
-      }
+    on_machine(() => {
+      io.remove_tree("out")
+      io.remove_tree("icons/art/.git")
     })
+
+    if kind.target is some(target) {
+      add_links(["art/.git -> {target}"])
+    } else {
+      write_file("icons/art/.git", "m".repeat(300))  // This is no copy of the master.
+      if kind == :unreadable { on_machine(() => file_details.chmod("icons/art/.git", 0)) }
+    }
 
     expect commands.map(command => run_command(command)) == expected
     if names_here().has("out") { expect contents_of("out") == packed }
@@ -828,8 +706,8 @@ test "whatever is named .git, every command treats it as it does such a folder" 
 
 test "the preview names untried icons in the themes, and behind their links to folders"
     with scenarios {
-  config = masters_config.replace(`, {"path": "512", "size": 512}`, "")
-  scenarios.run(main, autostart: false, files: [("icons/iconslim.json", config)], () => {
+  config = Config { ..pen_config(), sizes: [16], folders: folders([16]) }
+  with_config(config, () => {
     is_linked = each(false, true)
     real = if is_linked { "shared/16" } else { "light/16" }
     draw("{real}/pen.png", "a")
@@ -837,14 +715,7 @@ test "the preview names untried icons in the themes, and behind their links to f
     draw("dark/16/pen.png", "a")
     draw("dark/16/pen.svg", "b")
     draw("dark/48/pen.png", "c")
-    if is_linked {
-      in_icons(folder => {
-        folder.make_folders("light")
-        file_details.make_symlink_below(folder, "light/16", "../shared/16")
-      })
-    } else {
-      draw("shared/16/nib.png", "e")
-    }
+    if is_linked { add_links(["light/16 -> ../shared/16"]) } else { draw("shared/16/nib.png", "e") }
 
     expect run_command("plan icons --pack").stdout
       .contains("them:\n  dark/48/pen.png\n  light/16/pen-red.png\n\n")
@@ -863,17 +734,11 @@ test "the preview names untried icons in the themes, and behind their links to f
 }
 
 test "an icon whose link is the 41st is refused, even if there's nothing to slim" with scenarios {
-  config = masters_config.replace(`["pen"]`, `["pen", "nib"]`)
-  scenarios.run(main, autostart: false, files: [("icons/iconslim.json", config)], () => {
+  config = Config { ..masters_config(), names: ["pen", "nib"] }
+  with_config(config, () => {
     draw("light/real/nib.png", "a")
     draw("dark/16/nib.png", each("a", "b"))
-    in_icons(folder => {
-      for line in fixtures.chain("light/16", "real", 40) + ["light/real/pen.png -> nib.png"] {
-        (path, some(text)) = line.cut_text(" -> ") else panic("{line} isn't a link")
-        file_details.make_symlink_below(folder, path, text)
-      }
-    })
-
+    add_links(chain("light/16", "real", 40) + ["light/real/pen.png -> nib.png"])
     for command in ["plan icons", "apply icons"] {
       expect run_command(command)
         == refused(1, "light/16/pen.png can't be opened, since its path has too many links")
