@@ -1,7 +1,7 @@
 // Runs lookup, plan and why, and tries the command line. The files named main_*.tests have the
 // other tests that run the real main, by subject, and scenes.tests has the helpers that they share.
-import server/scenarios { run_command }
-import ./config { Config }
+import server/scenarios { run_command, write_file }
+import ./config { Config, Folder, Theme }
 import ./fixtures { chain, three_themes }
 import ./scenes {
   add_links, configure, draw, exists, folders, masters_config, only_light, pen_config, printed,
@@ -43,6 +43,33 @@ test "lookup shows the files that are tried" with scenarios {
     expect run_command("lookup icons brush --theme light --size 16 --scale 2")
       == printed(["uses light/32/brush.png", "then light/16/brush.png"])
     expect run_command("lookup icons pen --theme dark --size 16") == printed(["finds nothing"])
+  })
+}
+
+test "lookup prefers larger sizes if it's told to, and goes no further than allowed"
+    with scenarios {
+  config = Config {
+    ..pen_config(),
+    folders: [Folder { path: "any", size: none }, Folder { path: "16@2", size: 16, scale: 2 }]
+      + folders([16, 24, 32, 48, 64]),
+    extensions: ["svg", "png"],
+    nearby: :larger,
+    max_distance: 16,
+  }
+
+  with_config(config, () => {
+    for size in [24, 48, 64] { draw("dark/{size}/edit-copy.png", "at {size}") }
+    for extension in ["png", "svg"] { draw("light/32/edit-copy.{extension}", extension) }
+    draw("dark/any/edit.svg", "scalable")
+    draw("dark/16@2/edit.png", "exact")
+    expect run_command("lookup icons edit-copy --theme dark --size 16 --scale 2") == printed([
+      "uses dark/48/edit-copy.png",
+      "then dark/24/edit-copy.png",
+      "then dark/16@2/edit.png",
+      "then dark/any/edit.svg",
+      "then light/32/edit-copy.svg",
+      "then light/32/edit-copy.png",
+    ])
   })
 }
 
@@ -118,6 +145,22 @@ test "a configuration that matches no files changes nothing" with scenarios {
   })
 }
 
+test "plan explains a twin that's too small to link" with scenarios {
+  config = Config { ..masters_config(), themes: only_light(), names: ["box", "nib", "pen"] }
+  with_config(config, () => {
+    for name in ["nib", "pen"] { write_file("icons/light/16/{name}.png", "aaaaaaa") }
+    expect run_command("plan icons") == printed([
+      "Surprising survivors:",
+      "  light/16/nib.png stays.",
+      "    If it went, nib in light at 16@1x would find nothing.",
+      "    light/16/pen.png has the same bytes, but a link to it would be no smaller.",
+      "",
+      "Checked 3 lookups, of which 1 found nothing.",
+      "There's nothing to slim.",
+    ])
+  })
+}
+
 test "an icon whose link is the 41st is refused, even if there's nothing to slim" with scenarios {
   config = Config { ..masters_config(), names: ["pen", "nib"] }
   with_config(config, () => {
@@ -143,5 +186,22 @@ test "why explains each file that's named" with scenarios {
       "  No listed lookup tries it.",
     ])
     expect run_command("why icons pen.png") == refused(2, "the icon folder has no file pen.png")
+  })
+}
+
+test "why says when a file is only needed without an optional parent" with scenarios {
+  var config = masters_config()
+  config.themes["dark"] = Theme { parents: ["light"], optional: true }
+  config.themes["ink"] = Theme { parents: ["dark"] }
+  with_config(config, () => {
+    draw("light/16/pen.png", "b")
+    for theme in ["dark", "ink"] { draw("{theme}/16/pen.png", "a") }
+    expect run_command("why icons ink/16/pen.png dark/16/pen.png") == printed([
+      "ink/16/pen.png stays.",
+      "  If it went, pen in ink at 16@1x without dark would find light/16/pen.png, which is another picture.",
+      "  It's the copy of this picture that the others may link to.",
+      "dark/16/pen.png becomes a link to ink/16/pen.png.",
+      "  If it went, pen in dark at 16@1x would find light/16/pen.png, which is another picture.",
+    ])
   })
 }

@@ -2,7 +2,9 @@
 import server/scenarios {
   CommandResult, check_concurrent, main_host, read_file, run_command, write_file,
 }
-import ./scenes { draw, exists, printed, with_three_themes }
+import ./config { Config, Theme }
+import ./fixtures { config_json }
+import ./scenes { masters_config, refused, with_config, draw, exists, printed, with_three_themes }
 
 // Returns the bytes that each listed lookup gives. The command refuses if any link is bad.
 fn pictures() -> List<Text> {
@@ -51,6 +53,54 @@ test "apply makes the changes that plan showed, and then there's nothing to do" 
     write_file("icons/contrast/.gitkeep", "")
     expect run_command("apply icons")
       == printed(["Checked 12 lookups, of which 0 found nothing.", "There's nothing to slim."])
+  })
+}
+
+test "apply reports all that it did, and lookup and why then see the new link" with scenarios {
+  var config = Config { ..masters_config(), names: ["nib", "pen"] }
+  config.themes["contrast"] = Theme { parents: ["light"], optional: true }
+  with_config(config, () => {
+    for path in ["light/16/pen.png", "light/16/nib.png", "dark/16/pen.png"] { draw(path, "a") }
+    for name in ["pen", "nib"] { draw("contrast/16/{name}.png", "b") }
+    write_file("icons/light/512/pen.png", "m".repeat(300))
+    expect run_command("apply icons") == printed([
+      "Changes:",
+      "  remove dark/16/pen.png: light/16/pen.png stands in",
+      "  remove light/512/pen.png: no lookup reaches it, and NO COPY of its picture stays",
+      "  link   light/16/nib.png to light/16/pen.png",
+      "",
+      "Surprising survivors:",
+      "  contrast/16/nib.png stays.",
+      "    If it went, nib in contrast at 16@1x would find light/16/nib.png, which is another picture.",
+      "    contrast/16/pen.png has the same bytes, but the copies that lookups try only stay in optional themes.",
+      "  contrast/16/pen.png stays.",
+      "    If it went, pen in contrast at 16@1x would find light/16/pen.png, which is another picture.",
+      "    contrast/16/nib.png has the same bytes, but the copies that lookups try only stay in optional themes.",
+      "",
+      "Needed but left empty, so add a file if git has to keep them:",
+      "  dark",
+      "",
+      "Checked 6 lookups, of which 0 found nothing. No answer changes.",
+      "Removed 2 of 6 icons and linked 1, saving 493 of 800 bytes (61%).",
+    ])
+    expect run_command("lookup icons nib --theme contrast --size 16 --without contrast")
+      == printed(["uses light/16/nib.png -> light/16/pen.png"])
+    expect run_command("why icons light/16/nib.png") == printed([
+      "light/16/nib.png stays.",
+      "  If it went, nib in light at 16@1x would find nothing.",
+      "  It's already a link.",
+    ])
+  })
+}
+
+test "a misspelled field or theme folder stops apply" with scenarios {
+  with_config(masters_config(), () => {
+    for theme in ["light", "drak"] { draw("{theme}/16/pen.png", "a") }
+    expect run_command("apply icons")
+      == refused(1, "the theme dark needs a folder of its own, even if that's empty")
+    write_file("icons/iconslim.json", config_json.replace("optional", "optinal"))
+    result = run_command("apply icons")
+    expect result.exit_code == 2 and result.stdout == "" and result.stderr.contains("optinal")
   })
 }
 
