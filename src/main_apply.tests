@@ -4,7 +4,7 @@ import server/scenarios {
 }
 import ./config { Config, Theme }
 import ./fixtures { config_json }
-import ./scenes { masters_config, refused, with_config, draw, exists, printed, with_three_themes }
+import ./scenes { draw, exists, masters_config, printed, refused, with_config, with_three_themes }
 
 // Returns the bytes that each listed lookup gives. The command refuses if any link is bad.
 fn pictures() -> List<Text> {

@@ -24,7 +24,8 @@ spec fn Fate.is_true(self, survey: Survey, left_out: [IconId], id: IconId) -> Bo
   match self {
     :left_out(stand_in) =>
       left_out.has(id) and pruning.is_stand_in(searches, survey.pictures, left_out, id, stand_in)
-    :packed(need) => not left_out.has(id) and need.is_true(searches, survey.pictures, left_out, id)
+    :packed(need) =>
+      not left_out.has(id) and need.is_true(searches, survey.pictures, left_out, [id])
     :kept(pattern) => not left_out.has(id) and survey.kept.get(survey.path(id)) == pattern
   }
 }
@@ -40,7 +41,7 @@ pub fn make(survey: Survey) -> Pack {
   }
 
   claim every set in result.sets {
-    set.need.holds_all(survey.catalog.searches, survey.pictures, result.left_out, set.members)
+    set.need.is_true(survey.catalog.searches, survey.pictures, result.left_out, set.members)
       and every id in set.members { not survey.is_kept(id) }
   }
 
@@ -50,7 +51,7 @@ pub fn make(survey: Survey) -> Pack {
   fates: List<Fate> = survey.ids().map(id => {
     if pruned.is_removed[id] { return :left_out(stand_ins[id]) }
     if survey.kept.get(survey.path(id)) is some(pattern) { return :kept(pattern) }
-    :packed(pruned.need(id) else panic("an icon that nothing holds has been removed"))
+    :packed(pruned.need([id]) else panic("an icon that nothing holds has been removed"))
   })
 
   Pack { fates, sets: sets.filter_map(set => hold(survey, pruned, set)), left_out: pruned.removals }
@@ -98,7 +99,7 @@ fn remove_all(survey: Survey, take turns: List<List<IconId>>) -> Pruning {
     edit group = groups[turn]
     if group.any(id => survey.is_kept(id)) { continue }
     group.retain(id => not pruned.is_removed[id])
-    if pruned.remove_together(group) is some(need) {
+    if pruned.remove_unless_needed(group) is some(need) {
       // That lookup holds the group for as long as the fallback stays.
       if need.fallback is some(blocker) { waiting_for[blocker].push(turn) }
     } else {
@@ -115,12 +116,12 @@ fn remove_all(survey: Survey, take turns: List<List<IconId>>) -> Pruning {
 // kept one does.
 fn hold(survey: Survey, pruned: Pruning, set: IconSet) -> HeldSet? {
   claim if result is some(held) {
-    held.need.holds_all(pruned.searches, pruned.pictures, pruned.removals, held.members)
+    held.need.is_true(pruned.searches, pruned.pictures, pruned.removals, held.members)
       and every id in held.members { not survey.is_kept(id) }
   }
 
   members = set.members.filter(id => not pruned.is_removed[id])
   if members.size < 2 or members.any(id => survey.is_kept(id)) { return none }
-  need = pruned.need_of_all(members) else panic("a set that nothing holds has been removed")
+  need = pruned.need(members) else panic("a set that nothing holds has been removed")
   HeldSet { name: set.name, theme: set.theme, members, need }
 }

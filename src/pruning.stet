@@ -4,7 +4,7 @@ import ./catalog { IconId }
 // Two icons have the same number just when they have the same bytes.
 pub type Picture = Int
 
-// The search that needs an icon, and what it would find instead.
+// The search that needs an icon or a group of them, and what it would find instead.
 pub data Need { search: Size, fallback: IconId? }
 
 pub type Pruning {
@@ -12,7 +12,7 @@ pub type Pruning {
   pub readonly pictures: [Picture],
   pub readonly removals: List<IconId>,  // in order
   pub readonly is_removed: List<Bool>,
-  tried_by: List<List<Size>>,  // for each icon, the searches that have it
+  tried_by: List<List<Size>>,  // for each icon, the searches that have it, in order
   answers: List<IconId?>,      // what each search finds now, which saves passing over removed icons
 }
   claim @is_removed.size == @pictures.size and @tried_by.size == @pictures.size
@@ -65,22 +65,8 @@ pub spec fn keeps_answers(
   }
 }
 
-// The search uses this icon now, and would show something else if that went too.
+// The search uses one of these icons now, and would show something else if they all went too.
 pub spec fn Need.is_true(
-  self,
-  searches: [List<IconId>],
-  pictures: [Picture],
-  removals: [IconId],
-  icon: IconId,
-) -> Bool {
-  searches.get(@search) is some(search)
-    and first_left(search, removals) == icon
-    and first_left(search, removals + [icon]) == @fallback
-    and picture(pictures, @fallback) != picture(pictures, icon)
-}
-
-// The search would show something else if all of these icons went too.
-pub spec fn Need.holds_all(
   self,
   searches: [List<IconId>],
   pictures: [Picture],
@@ -88,8 +74,10 @@ pub spec fn Need.holds_all(
   icons: [IconId],
 ) -> Bool {
   searches.get(@search) is some(search)
+    and first_left(search, removals) is some(used)
+    and icons.has(used)
     and first_left(search, removals + icons) == @fallback
-    and picture(pictures, @fallback) != picture(pictures, first_left(search, removals))
+    and picture(pictures, @fallback) != picture(pictures, used)
 }
 
 // The stand-in stays, has the same picture, and answers a search that the icon used to. If there's
@@ -145,16 +133,6 @@ pub fn Pruning.new(searches: [List<IconId>], pictures: [Picture]) -> Pruning {
   }
 }
 
-fn Pruning.find(self, search: Size, also_gone: IconId) -> IconId? {
-  claim result == first_left(@searches[search], @removals + [also_gone])
-
-  for id in @searches[search] {
-    if not @is_removed[id] and also_gone != id { return id }
-  }
-
-  none
-}
-
 // Returns the icon that a search finds now.
 pub fn Pruning.answer(self, search: Size) -> IconId? { @answers[search] }
 
@@ -175,19 +153,60 @@ pub fn Pruning.stand_ins(self) -> List<IconId?> {
   found
 }
 
-// Returns the first search that would change if this icon went too.
-pub fn Pruning.need(self, icon: IconId) -> Need? {
-  claim if result is some(need) { need.is_true(@searches, @pictures, @removals, icon) }
+// Returns the first search that would change if all of these icons went too.
+pub fn Pruning.need(self, icons: [IconId]) -> Need? {
+  claim if result is some(need) { need.is_true(@searches, @pictures, @removals, icons) }
   claim if result is none {
     every search in @searches {
-      picture(@pictures, first_left(search, @removals + [icon]))
+      picture(@pictures, first_left(search, @removals + icons))
         == picture(@pictures, first_left(search, @removals))
     }
   }
 
+  going = Set.of(icons)
+  prove every search in @searches {
+    first_left(search, @removals + icons) == first_left(search, @removals + going.keys())
+  } by {
+    same_icons_gone(search, @removals + icons, @removals + going.keys())
+  }
+
+  prove every search in @searches {
+    first_left(search, @removals + icons) == first_left(search, @removals)
+      or (first_left(search, @removals) is some(id) and icons.has(id))
+  } by {
+    answer_stays(search, @removals, icons)
+  }
+
+  var first: Need? = none
+  for at, icon in icons {
+    invariant first is not none or every done in icons[..at] { @can_spare(done, going) }
+
+    first = @earlier_need(icon, going, first) else first
+  }
+
+  first
+}
+
+// Each search that uses the icon would show the same picture if all of `going` went.
+spec fn Pruning.can_spare(self, icon: IconId, going: Set<IconId>) -> Bool {
+  every search in @searches {
+    if first_left(search, @removals) == icon {
+      picture(@pictures, first_left(search, @removals + going.keys())) == picture(@pictures, icon)
+    }
+  }
+}
+
+// Returns the first search that uses this icon and would change if all of `going` went. It gives up
+// once it's past the `known` one, which saves much of the work for a large group.
+fn Pruning.earlier_need(self, icon: IconId, going: Set<IconId>, known: Need?) -> Need? {
+  proved require going.has(icon)
+  claim if result is some(need) { need.is_true(@searches, @pictures, @removals, going.keys()) }
+  claim if result is none and known is none { @can_spare(icon, going) }
+
   for search in @tried_by[icon] {
+    if known is some(need) and need.search < search { return none }
     if @answer(search) != icon { continue }
-    fallback = @find(search, icon)
+    fallback = find(@searches[search], @is_removed, going)
     is_same = fallback is some(other) and @pictures[other] == @pictures[icon]
     if not is_same { return Need { search, fallback } }
   }
@@ -195,17 +214,20 @@ pub fn Pruning.need(self, icon: IconId) -> Need? {
   none
 }
 
-// Removes the icon unless it's needed, and returns the need if it is.
-pub fn Pruning.remove_unless_needed(edit self, icon: IconId) -> Need? {
-  claim result == (old self).need(icon)
+// Removes all of the icons, or else none of them, and returns the need if there is one. Several may
+// be able to go together where none could go alone, so the answers are only right again once the
+// last has gone.
+pub fn Pruning.remove_unless_needed(edit self, icons: [IconId]) -> Need? {
+  require every icon in icons { icon < @pictures.size }
+  claim result == (old self).need(icons)
   claim @searches == old @searches and @pictures == old @pictures
-  claim @removals == if result is none { old @removals + [icon] } else { old @removals }
-  claim if keeps_answers(@searches, @pictures, old @removals) {
+  claim @removals == if result is none { old @removals + icons } else { old @removals }
+  claim if icons.size <= 1 and keeps_answers(@searches, @pictures, old @removals) {
     keeps_answers(@searches, @pictures, @removals)
   }
 
-  need = @need(icon)
-  if need is none { @remove([icon]) }
+  need = @need(icons)
+  if need is none { @remove(icons) }
   need
 }
 
@@ -240,90 +262,20 @@ fn Pruning.remove(edit self, icons: [IconId]) {
       }
 
       if @answers[search] == icon {
-        @answers[search] = first_unmarked(@searches[search], @is_removed)
+        @answers[search] = find(@searches[search], @is_removed, Set())
       }
     }
   }
 }
 
-fn first_unmarked(search: [IconId], is_removed: [Bool]) -> IconId? {
-  claim result == search.first_where(id => is_removed.get(id) == false)
+// Returns the first icon of the search that's neither removed nor going.
+fn find(search: [IconId], is_removed: [Bool], going: Set<IconId>) -> IconId? {
+  claim result == search.first_where(id => is_removed.get(id) == false and not going.has(id))
 
   for id in search {
-    if not is_removed[id] { return id }
+    if not is_removed[id] and not going.has(id) { return id }
   }
 
-  none
-}
-
-fn Pruning.find_outside(self, search: Size, going: Set<IconId>) -> IconId? {
-  claim result == first_left(@searches[search], @removals + going.keys())
-
-  for id in @searches[search] {
-    if not @is_removed[id] and not going.has(id) { return id }
-  }
-
-  none
-}
-
-// Returns the first search that uses this icon, and would change if all of `going` went.
-fn Pruning.need_among(self, icon: IconId, going: Set<IconId>) -> Need? {
-  claim if result is some(need) {
-    need.holds_all(@searches, @pictures, @removals, going.keys())
-  }
-
-  claim if result is none {
-    every search in @searches {
-      if first_left(search, @removals) == icon {
-        picture(@pictures, first_left(search, @removals + going.keys())) == picture(@pictures, icon)
-      }
-    }
-  }
-
-  for search in @tried_by[icon] {
-    if @answer(search) != icon { continue }
-    fallback = @find_outside(search, going)
-    is_same = fallback is some(other) and @pictures[other] == @pictures[icon]
-    if not is_same { return Need { search, fallback } }
-  }
-
-  none
-}
-
-// Returns the first search that would change if all of these icons went too.
-pub fn Pruning.need_of_all(self, icons: [IconId]) -> Need? {
-  claim if result is some(need) { need.holds_all(@searches, @pictures, @removals, icons) }
-
-  going = Set.of(icons)
-  prove every search in @searches {
-    first_left(search, @removals + icons) == first_left(search, @removals + going.keys())
-  } by {
-    same_icons_gone(search, @removals + icons, @removals + going.keys())
-  }
-
-  icons.filter_map(icon => @need_among(icon, going)).min_by(need => need.search)
-}
-
-// Removes all of the icons, or none of them if one is needed. They may be able to go together
-// where none could go alone, so the answers are only kept once the last has gone.
-pub fn Pruning.remove_together(edit self, icons: [IconId]) -> Need? {
-  require every icon in icons { icon < @pictures.size }
-  claim @searches == old @searches and @pictures == old @pictures
-  claim @removals == if result is none { old @removals + icons } else { old @removals }
-
-  going = Set.of(icons)
-  for icon in icons {
-    if @need_among(icon, going) is some(need) { return need }
-  }
-
-  prove every search in @searches {
-    picture(@pictures, first_left(search, @removals + icons)) == picture(@pictures, search.first())
-  } by {
-    same_icons_gone(search, @removals + icons, @removals + going.keys())
-    answer_stays(search, @removals, icons)
-  }
-
-  @remove(icons)
   none
 }
 

@@ -20,7 +20,7 @@ pub spec fn is_gone(link: Dependent, removals: [IconId]) -> Bool {
 
 pub spec fn Hold.is_true(self, survey: Survey, removals: [IconId], id: IconId) -> Bool {
   match self {
-    :needed(need) => need.is_true(survey.catalog.searches, survey.pictures, removals, id)
+    :needed(need) => need.is_true(survey.catalog.searches, survey.pictures, removals, [id])
     :linked_from(path) => stays_linked_from(survey, removals, id, path)
   }
 }
@@ -54,7 +54,7 @@ pub fn remove_all(survey: Survey, ranked: [IconId]) -> Pruning {
     if survey.is_kept(id) { continue }
     if dependent(survey, pruned, id) is some(link) {
       if link.id is some(blocker) { waiting_for[blocker].push(rank) }
-    } else if pruned.remove_unless_needed(id) is some(need) {
+    } else if pruned.remove_unless_needed([id]) is some(need) {
       // It may only be needed to hide that fallback, which may yet go itself.
       if need.fallback is some(blocker) { waiting_for[blocker].push(rank) }
     } else {
@@ -78,7 +78,7 @@ pub fn hold(survey: Survey, pruned: Pruning, id: IconId) -> Hold {
   proved require pruned.searches == survey.catalog.searches and pruned.pictures == survey.pictures
   claim result.is_true(survey, pruned.removals, id)
 
-  if pruned.need(id) is some(need) { return :needed(need) }
+  if pruned.need([id]) is some(need) { return :needed(need) }
   link = dependent(survey, pruned, id) else panic("an icon that nothing holds has been removed")
   :linked_from(link.path)
 }
