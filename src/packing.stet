@@ -2,6 +2,7 @@
 import ./catalog { IconId }
 import ./plan
 import ./pruning { Need, Pruning }
+import ./removing
 import ./search
 import ./survey { Survey }
 import ./tree
@@ -46,7 +47,7 @@ pub fn make(survey: Survey) -> Pack {
   }
 
   sets = find_sets(survey)
-  pruned = remove_all(survey, take_turns(plan.ranked(survey), sets))
+  pruned = removing.remove_all(survey, take_turns(plan.ranked(survey), sets))
   stand_ins = pruned.stand_ins()
   fates: List<Fate> = survey.ids().map(id => {
     if pruned.is_removed[id] { return :left_out(stand_ins[id]) }
@@ -84,32 +85,6 @@ fn take_turns(ranking: [IconId], sets: [IconSet]) -> List<List<IconId>> {
   for id in ranking { turns.push([id]) }
   turns.sort_by_int(group => group.map(id => ranks[id]).min() else panic("no group is empty"))
   turns
-}
-
-// Removes groups until no more can go. The next is always the first that can. One with a kept icon
-// never does.
-fn remove_all(survey: Survey, take turns: List<List<IconId>>) -> Pruning {
-  claim result.searches == survey.catalog.searches and result.pictures == survey.pictures
-  claim every id in result.removals { not survey.is_kept(id) }
-
-  var pruned = Pruning.new(survey.catalog.searches, survey.pictures), groups = turns
-  var untried = Heap.of(List.filled_by(groups.size, turn => turn), (a, b) => a < b)
-  var waiting_for = List.filled(survey.pictures.size, List<Int>())
-  while untried.pop((a, b) => a < b) is some(turn) {
-    edit group = groups[turn]
-    if group.any(id => survey.is_kept(id)) { continue }
-    group.retain(id => not pruned.is_removed[id])
-    if pruned.remove_unless_needed(group) is some(need) {
-      // That lookup holds the group for as long as the fallback stays.
-      if need.fallback is some(blocker) { waiting_for[blocker].push(turn) }
-    } else {
-      for id in group {
-        for freed in waiting_for[id] { untried.push(freed, (a, b) => a < b) }
-      }
-    }
-  }
-
-  pruned
 }
 
 // Names the first lookup that holds the set. It's none unless several of its icons remain, and no

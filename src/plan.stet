@@ -95,7 +95,10 @@ pub fn make(survey: Survey) -> Plan {
   }
 
   ranking = ranked(survey)
-  pruned = removing.remove_all(survey, ranking)
+
+  // Icons only go singly, since `apply` can't remove several at once and may be stopped at any
+  // step.
+  pruned = removing.remove_all(survey, ranking.map(id => [id]))
   groups = linking.Groups.new(survey, pruned, ranking)
   stand_ins = removing.find_stand_ins(survey, pruned)
   fates: List<Fate> = survey.ids().map(id => {

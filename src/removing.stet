@@ -1,4 +1,5 @@
-// Chooses the icons to remove, in an order that keeps every answer and leaves no link dangling.
+// Chooses the icons that a plan removes or a pack leaves out, in an order that keeps every answer
+// and leaves no link dangling.
 import ./catalog { IconId }
 import ./pruning { Need, Pruning }
 import ./survey { Dependent, Survey }
@@ -38,27 +39,36 @@ pub fn dependent(survey: Survey, pruned: Pruning, id: IconId) -> Dependent? {
   survey.dependents[id].first_where(link => not (link.id is some(own) and pruned.is_removed[own]))
 }
 
-// Removes icons until no more can go. The next is always the first in `ranked` that can go, so a
-// run that picks up after an interruption reaches the same end.
-pub fn remove_all(survey: Survey, ranked: [IconId]) -> Pruning {
+// Removes groups of icons until no more can go. A group goes whole or not at all, and never if it
+// has a kept icon. The next is always the first in `groups` that can go, so a run that picks up
+// after an interruption reaches the same end.
+pub fn remove_all(survey: Survey, groups: [List<IconId>]) -> Pruning {
   claim result.searches == survey.catalog.searches and result.pictures == survey.pictures
-  claim pruning.keeps_answers(result.searches, result.pictures, result.removals)
   claim leaves_no_link_dangling(survey, result.removals)
   claim every id in result.removals { not survey.is_kept(id) }
 
+  // Any Pruning has the right answers at its end. If icons go singly, it has them at each step too.
+  claim if every group in groups { group.size == 1 } {
+    pruning.keeps_answers(result.searches, result.pictures, result.removals)
+  }
+
+  // Both hold positions in `groups`. A group that's held back is only tried again once the icon
+  // that held it has gone.
+  var queue = Heap.of(List.filled_by(groups.size, turn => turn), (a, b) => a < b)
+  var waiting_for = List.filled(survey.pictures.size, List<Int>())
   var pruned = Pruning.new(survey.catalog.searches, survey.pictures)
-  var untried = Heap.of(List.filled_by(ranked.size, rank => rank), (a, b) => a < b)
-  var waiting_for = List.filled(ranked.size, List<Int>())
-  while untried.pop((a, b) => a < b) is some(rank) {
-    id = ranked[rank]
-    if survey.is_kept(id) { continue }
-    if dependent(survey, pruned, id) is some(link) {
-      if link.id is some(blocker) { waiting_for[blocker].push(rank) }
-    } else if pruned.remove_unless_needed([id]) is some(need) {
+  while queue.pop((a, b) => a < b) is some(turn) {
+    group = groups[turn].filter(id => not pruned.is_removed[id])
+    if group.any(id => survey.is_kept(id)) { continue }
+    if group.filter_map(id => dependent(survey, pruned, id)).first() is some(link) {
+      if link.id is some(blocker) { waiting_for[blocker].push(turn) }
+    } else if pruned.remove_unless_needed(group) is some(need) {
       // It may only be needed to hide that fallback, which may yet go itself.
-      if need.fallback is some(blocker) { waiting_for[blocker].push(rank) }
+      if need.fallback is some(blocker) { waiting_for[blocker].push(turn) }
     } else {
-      for freed in waiting_for[id] { untried.push(freed, (a, b) => a < b) }
+      for id in group {
+        for freed in waiting_for[id] { queue.push(freed, (a, b) => a < b) }
+      }
     }
   }
 
