@@ -4,7 +4,7 @@ import io
 import server/scenarios { remove_file, run_command, write_file }
 import ./scenes {
   add_links, configure, contents_of, draw, exists, keeps_no_file, masters_config, names_here,
-  on_machine, printed, refused, with_config, with_master,
+  on_machine, printed, refused, with_config, with_master, with_three_themes,
 }
 
 // The icon folder is a git worktree, and light is a submodule.
@@ -99,5 +99,41 @@ test "whatever is named .git, every command treats it as it does such a folder" 
 
     expect commands.map(command => run_command(command)) == expected
     if names_here().has("out") { expect contents_of("out") == packed }
+  })
+}
+
+test "a link to anything named .git is sound, but it's no icon and can't be packed" with scenarios {
+  (made, kind) = each(("art/.git", "file"), ("art/.git/HEAD", "folder"))
+  with_master([], () => {
+    write_file("icons/{made}", "git's own")
+    add_links(["light/history.png -> ../art/.git"])
+    result = run_command("plan icons")
+    expect result.exit_code == 0 and not result.stdout.contains("history.png")
+    expect run_command("pack icons out")
+      == refused(1, "the link light/history.png can't be copied, since it leads to a .git {kind}")
+
+    add_links(["dark/512/pen.png -> ../../art/.git"])
+    expect run_command("plan icons")
+      == refused(1, "dark/512/pen.png is named like an icon, but isn't a regular file")
+  })
+}
+
+test "a path may lead through a link named .git, unless that leads nowhere" with scenarios {
+  with_master([], () => {
+    add_links(["art/.git -> ../dark", "logo.png -> art/.git/16/pen.png", ".git -> gone"])
+    expect run_command("why icons art/.git/16/pen.png").stdout.lines()[..2] == [
+      "dark/16/pen.png stays.",
+      "  No lookup needs it, but the link logo.png would dangle without it.",
+    ]
+
+    add_links(["history -> .git"])
+    expect run_command("plan icons") == refused(1, "the link history dangles")
+  })
+}
+
+test "a link named .git mustn't point into an optional theme" with scenarios {
+  with_three_themes(() => {
+    add_links([".git -> contrast"])
+    expect run_command("plan icons") == refused(1, "the link .git points into an optional theme")
   })
 }

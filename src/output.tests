@@ -49,6 +49,11 @@ test "so does a packed icon's edit that keeps its size, time and identity" {
   expect io.stat(path) == before and io.list_names(".") == ["icons"]
 }
 
+test "a file named .git may be edited meanwhile" {
+  io.save("icons/.git", "gitdir: here")
+  expect pack(() => io.save("icons/.git", "gitdir: elsewhere")) succeeds
+}
+
 test "a folder that someone else makes meanwhile is left as it is" {
   expect pack(() => io.make_folders("out")) fails Misplaced.exists
   expect io.list_names("out") == [] and io.list_names(".") == ["icons", "out"]

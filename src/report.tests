@@ -20,6 +20,16 @@ test "names an emptied folder that a link only passes through" {
   expect emptied(survey, plan.make(survey)) == ["contrast", "dark/16"]
 }
 
+test "what's named .git neither fills a folder nor needs one" {
+  survey = survey_of(three_themes(), [
+    "light/16/brush.png = a",
+    "dark/16/brush.png = a",
+    "dark/.git = b",
+    "contrast/.git -> ../dark/16",
+  ])
+  expect emptied(survey, plan.make(survey)) == ["contrast", "dark"]
+}
+
 test "a link's size is in bytes, even if its text isn't UTF-8" {
   name = system.decode_file_name(concat(["caf", [u8(0xe9)], ".png"]))
   survey = survey_of(three_themes(), [
