@@ -45,7 +45,7 @@ fn check_icons_open(survey: Survey, version: Tree) {
   for id in survey.ids() {
     for folder in survey.catalog.linked_folders_of(id) {
       path = tree.join(folder, tree.last_part(survey.path(id)))
-      if version.nodes.has(survey.path(id)) and version.destination(path) is none {
+      if version.has(survey.path(id)) and version.destination(path) is none {
         problems.push("{path} can't be opened, since its path has too many links")
       }
     }
@@ -58,8 +58,8 @@ fn check_icons_open(survey: Survey, version: Tree) {
 // a file that has the bytes of the one that it replaces, and isn't in any optional theme.
 fn is_sound_link(config: Config, after: Tree, pictures: Map<Text, Picture>, link: Str) -> Bool {
   trail = after.follow(link) catch _ { return false }
-  after.nodes.get(trail.end) is some(:file(_))
-    and trail.visited.count(path => after.nodes.get(path) is some(:link(_))) == 1
+  after.node(trail.end) is some(:file(_))
+    and trail.visited.filter(path => not after.is_folder(path)) == [copy link, trail.end]
     and pictures.get(link) is some(picture)
     and pictures.get(trail.end) == picture
     and not config.is_optional(tree.top_folder(trail.end))
@@ -69,8 +69,8 @@ pub fn rehearse(take tree: Tree, changes: [Change]) -> Tree {
   var after = tree
   for change in changes {
     match change {
-      :remove(path) => _ = after.nodes.swap_remove(path)
-      :link(path, target) => after.nodes[path] = :link(target)
+      :remove(path) => after.remove(path)
+      :link(path, target) => after.put(path, :link(target))
     }
   }
 

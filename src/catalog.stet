@@ -186,7 +186,7 @@ fn Finder.find(edit self, config: Config, tree: Tree, name: Str, place: Place) -
   var found = List<IconId>()
   for extension in config.extensions {
     path = trees.join(folder, "{name}.{extension}")
-    if not tree.nodes.has(path) { continue }
+    if not tree.has(path) { continue }
     if not @ids.has(path) {
       @ids[path] = u32(@icons.size)
       @icons.push(Icon { path, file: file_behind(tree, path), place })
@@ -200,7 +200,7 @@ fn Finder.find(edit self, config: Config, tree: Tree, name: Str, place: Place) -
 
 fn file_behind(tree: Tree, path: Str) -> Text {
   trail = tree.follow(path) catch _ { panic("every link has been checked") }
-  if tree.nodes.get(trail.end) is not some(:file(_)) {
+  if tree.node(trail.end) is not some(:file(_)) {
     fail Unusable { problems: ["{path} is named like an icon, but isn't a regular file"] }
   }
 

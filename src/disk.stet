@@ -21,8 +21,8 @@ pub data Scan { tree: Tree, stats: Map<Text, system.Stat>, drafts: List<Text> }
 
 pub data Stopped { done: Size, cause: io.Error }
 
-// Lists everything but git's own files. Links outside the themes count too, since one of them may
-// point to an icon.
+// Lists the whole folder, without entering those named .git. Links outside the themes count too,
+// since one of them may point to an icon.
 pub fn scan(folder: io.Folder) -> Scan {
   claim if succeeds {
     every draft in result.drafts { draft == draft_beside(draft) }
@@ -38,20 +38,13 @@ pub fn scan(folder: io.Folder) -> Scan {
     stats[entry.name] = entry.stat
     nodes[entry.name] = match entry.stat.kind {
       :folder => :folder
-      :file if tree.is_git(entry.name) => :special
       :file => :file(entry.stat.size)
       :link => :link(system.decode_file_name(file_details.link_target_in(folder, entry.name)))
       :pipe | :socket | :char_device | :block_device | :unknown => :special
     }
   }
 
-  // A link named .git may well lead to a repository elsewhere. One that stays in the folder is
-  // followed like any other, so that no change leaves it dangling.
-  var found = Tree { nodes }
-  elsewhere = found.links().filter(link => tree.is_git(link) and found.destination(link) is none)
-  for link in elsewhere { _ = found.nodes.swap_remove(link) }
-
-  Scan { tree: found, stats, drafts }
+  Scan { tree: Tree.new(nodes), stats, drafts }
 }
 
 // Only reads the files that some lookup tries.
@@ -65,7 +58,7 @@ pub fn read_flat(folder: io.Folder, scan: Scan, config: Config, edit gallery: Ga
 
 // A pack copies the files that lookups don't try, too.
 pub fn check_readable(folder: io.Folder, scan: Scan, whole: Flat) {
-  for path, node in scan.tree.nodes {
+  for (path, node) in scan.tree.entries() {
     if node is :file(_) and not whole.pictures.has(path) { _ = folder.open(path) }
   }
 }

@@ -148,7 +148,8 @@ test "whichever files are edited after the scan, apply destroys no picture in us
 // What each listed lookup shows on the disk, with each set of optional themes missing.
 fn answers_in(folder: io.Folder, config: Config) -> List<Text?> {
   var world = World { config, files: Map(), links: Map() }
-  for path, node in scan(folder).tree.nodes {
+  tree = scan(folder).tree
+  for (path, node) in tree.entries() {
     if node is :file(_) { world.files[path] = folder.read_text(path) }
     if node is :link(target) { world.links[path] = target }
   }

@@ -49,11 +49,7 @@ fn any_file(survey: Survey, path: Str, explain_icon: fn(IconId) -> List<Text>) -
 
   trail = survey.tree.follow(folder) catch _ { fail NoSuchFile { path } }
   real_path = tree.join(trail.end, name)
-  if not survey.tree.nodes.has(real_path)
-      or survey.tree.is_folder(real_path)
-      or tree.is_git(real_path) {
-    fail NoSuchFile { path }
-  }
+  if not survey.tree.has(real_path) or survey.tree.is_folder(real_path) { fail NoSuchFile { path } }
 
   id = survey.catalog.icons.find_where(icon => icon.path == real_path)
     else return ["{real_path} is left alone.", "  {why_left_alone(survey, real_path)}"]

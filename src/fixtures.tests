@@ -38,13 +38,13 @@ pub fn tree_of(lines: [Text]) -> Tree {
     nodes[path] = if target is some(text) { :link(text) } else { :file(100) }
   }
 
-  Tree { nodes }
+  Tree.new(nodes)
 }
 
 // Like `tree_of`, with a folder for each theme too.
 pub fn tree_with_themes(lines: [Text], config: Config = three_themes()) -> Tree {
   var tree = tree_of(lines)
-  for theme, _ in config.themes { tree.nodes[theme] = :folder }
+  for theme, _ in config.themes { tree.put(theme, :folder) }
   tree
 }
 
@@ -75,7 +75,7 @@ pub fn world_of(config: Config, lines: [Text]) -> World {
 pub fn tree_of_world(world: World) -> Tree {
   lines = world.files.keys() + world.links.map((path, target) => "{path} -> {target}")
   var tree = tree_with_themes(lines, world.config)
-  for path, contents in world.files { tree.nodes[path] = :file(contents.size) }
+  for path, contents in world.files { tree.put(path, :file(contents.size)) }
   tree
 }
 

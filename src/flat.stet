@@ -31,8 +31,8 @@ pub fn take_survey<E>(config: Config, tree: Tree, picture_in: fn(Str) -> Picture
 // Returns the tree that copying these would make.
 pub fn copied(tree: Tree, sources: Sources) -> Tree {
   var nodes = Map<Text, Node>()
-  for path, source in sources { nodes[path] = tree.nodes[source] }
-  Tree { nodes }
+  for path, source in sources { nodes[path] = tree.node(source) else panic("it was listed") }
+  Tree.new(nodes)
 }
 
 // A folder whose contents are still to be copied, and the links that were followed to reach it.
@@ -50,7 +50,6 @@ fn find_sources(tree: Tree) -> Sources {
     entries = listing.get(visit.source) else continue
     for entry in entries {
       path = trees.join(visit.path, trees.last_part(entry))
-      if trees.is_git(path) { continue }
       source = tree.source_of(entry)
       if trees.is_git(source) {
         kind = if tree.is_folder(source) { "folder" } else { "file" }
@@ -59,7 +58,7 @@ fn find_sources(tree: Tree) -> Sources {
         links = if source == entry { visit.links } else { visit.links + [copy entry] }
         check_folder(entry, source, links)
         waiting.push(Visit { path, source, links })
-      } else if tree.nodes[source] is :special {
+      } else if tree.node(source) is some(:special) {
         fail refusal("{source} can't be copied, since it isn't a regular file")
       }
 

@@ -42,7 +42,7 @@ test "a folder link whose copy would never end is named" {
 
 test "a pipe is named" {
   var tree = tree_of(["a/pen", "alias -> a/pipe"])
-  tree.nodes["a/pipe"] = :special
+  tree.put("a/pipe", :special)
   expect find_sources(tree) fails catalog.Unusable { problems }
     and problems == ["a/pipe can't be copied, since it isn't a regular file"]
 }

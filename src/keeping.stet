@@ -12,7 +12,7 @@ pub data Unmatched { patterns: List<Text> }
 pub fn find(tree: Tree, patterns: [Text]) -> Kept {
   if patterns.is_empty() { return Map() }
 
-  listing = tree.listing_without_git()
+  listing = tree.listing()
   var kept = Map<Text, Text>(), unmatched = List<Text>()
   for pattern in patterns {
     files = tree.files_in(listing, matches(tree, listing, pattern))

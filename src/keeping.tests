@@ -46,7 +46,7 @@ test "nothing named .git is kept, and nor is a link to it" {
 
 test "every pattern that keeps no file is named" {
   var tree = tree_of(["a/pen", "b/.git -> ../a", ".git/HEAD", "c/d -> ../empty", "c/up -> ."])
-  tree.nodes["empty"] = :folder
+  tree.put("empty", :folder)
   typo = each("", ".", "/a", "a/", "./a", "a/../a", "a//pen", "pen", "a/pen/*", "empty", "c", "b")
   expect find(tree, [typo, "a", ".git"]) fails Unmatched { patterns }
     and patterns == [copy typo, ".git"]

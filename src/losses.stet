@@ -26,7 +26,7 @@ pub fn find<E>(
 
   sizes = Set.of(at_risk.map(id => survey.size(id)))
   tried = Set.of(survey.ids().map(id => survey.path(id)))
-  for path, node in survey.tree.nodes {
+  for (path, node) in survey.tree.entries() {
     if node is :file(size) and sizes.has(size) and not tried.has(path) {
       contents = contents_of(path) else continue
       if by_contents.get(contents) is some(picture) { _ = lost.swap_remove(picture) }

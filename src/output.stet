@@ -7,7 +7,6 @@ import system
 import ./audit { ApprovedPack }
 import ./disk { Scan }
 import ./survey { Gallery }
-import ./tree as trees
 
 // Why a pack can't have the name that it was given.
 pub table Misplaced | description: Str {
@@ -111,8 +110,8 @@ pub fn fill(
   }
 
   // The plan rests on the configuration too, and the savings on the icons that are left out.
-  for path, node in scan.tree.nodes {
-    if node is not :folder and not trees.is_git(path) { disk.check_unchanged(icons, scan, path) }
+  for (path, node) in scan.tree.entries() {
+    if node is not :folder { disk.check_unchanged(icons, scan, path) }
   }
 
   approved.sources.keys()

@@ -61,7 +61,7 @@ fn steps(survey: Survey, plan: Plan, lost: Set<Picture>) -> List<Text> {
 fn untried(survey: Survey) -> List<Text> {
   config = survey.config
   tried = Set.of(survey.catalog.icons.map(icon => icon.path))
-  survey.tree.files_in(survey.tree.listing_without_git(), config.themes.keys())
+  survey.tree.files_in(survey.tree.listing(), config.themes.keys())
     .filter(path => {
       config.extensions.any(extension => path.ends_with(".{extension}"))
         and not tried.has(path)
@@ -71,19 +71,17 @@ fn untried(survey: Survey) -> List<Text> {
 }
 
 // Git drops an empty folder, so a link to or through one would dangle in the next checkout, and a
-// theme would be missing. Nothing named .git is in a checkout.
+// theme would be missing.
 fn emptied(survey: Survey, plan: Plan) -> List<Text> {
   after = audit.rehearse(survey.tree, plan.changes(survey))
   var needed = Set.of(survey.config.themes.keys()), filled = Set<Text>()
-  for link in after.links().filter(path => not tree.is_git(path)) {
-    trail = after.follow(link) catch _ { panic("the plan has passed the audit") }
-    for path in trail.visited {
-      if after.is_folder(path) { needed.add(path) }
+  for (path, node) in after.entries() {
+    if node is :folder { continue }
+    if node is :link(_) {
+      trail = after.follow(path) catch _ { panic("the plan has passed the audit") }
+      needed.extend(trail.visited.filter(passed => after.is_folder(passed)))
     }
-  }
 
-  for path, node in after.nodes {
-    if node is :folder or tree.is_git(path) { continue }
     for at, byte in path.bytes {
       if byte == '/' { filled.add(path[..at]) }
     }

@@ -26,7 +26,7 @@ pub fn Snapshot.open(self, config: Config, forms: [Text], place: Place) -> Conte
   for extension in config.extensions {
     name = "{forms[place.name]}.{extension}"
     var file = trees.join(real_folder, name)
-    node = @tree.nodes.get(file) else continue
+    node = @tree.node(file) else continue
     if node is :link(_) {
       // The whole path is followed, since the links in its folders count toward the system's limit.
       theme = config.themes.entry_list()[place.theme].key

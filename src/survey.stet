@@ -95,7 +95,7 @@ pub fn Survey.is_optional(self, id: IconId) -> Bool { @config.is_optional(top_fo
 
 // The bytes that the icon itself takes up, which for a link is the length of its target.
 pub fn Survey.size(self, id: IconId) -> Size {
-  match @tree.nodes.get(@path(id)) {
+  match @tree.node(@path(id)) {
     some(:file(size)) => size
     some(:link(target)) => tree.link_size(target)
     else => panic("an icon is a file or a link")

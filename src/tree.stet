@@ -6,11 +6,15 @@ import ./config { Config }
 // Linux gives up on a path, and reports a loop, when it needs more links than this.
 const max_links_followed = 40
 
-// What's `special` is never read: a pipe, a socket, a device, or a file named .git.
+// What's `special` is never read: a pipe, a socket or a device.
 pub type Node = folder | file(size: Size) | link(target: Text) | special
 
 // The paths in `nodes` are real ones, with no link on the way to their last part.
-pub data Tree { nodes: Map<Text, Node> }
+//
+// What's named .git is git's own, so `node`, `entries`, `listing` and `files_in` never give it, and
+// their callers needn't skip it. It's in `nodes` only because a path can still lead to it or
+// through it, so `follow`, `is_folder` and `links` see it as the system does.
+pub type Tree { nodes: Map<Text, Node> }
 
 // By the path of each folder that isn't empty, the paths of what's directly in it.
 pub type Listing = Map<Text, List<Str>>
@@ -26,6 +30,38 @@ pub table LinkFault | description: Str {
 pub data Trail { end: Text, visited: List<Text> }
 
 pub data BadLink { path: Text, fault: LinkFault }
+
+// A link named .git may well lead to a repository elsewhere, so that's dropped and not called bad.
+// One that leads to something in the tree stays, so that no change leaves it dangling.
+pub fn Tree.new(take nodes: Map<Text, Node>) -> Tree {
+  var tree = Tree { nodes }
+  elsewhere = tree.links().filter(link => is_git(link) and tree.destination(link) is none)
+  for link in elsewhere { tree.remove(link) }
+  tree
+}
+
+pub fn Tree.put(edit self, path: Str, take node: Node) { @nodes[path] = node }
+
+pub fn Tree.remove(edit self, path: Str) { _ = @nodes.swap_remove(path) }
+
+pub fn Tree.node(self, path: Str) -> read Node? {
+  from self
+
+  if is_git(path) { none } else { @nodes.get(path) }
+}
+
+pub fn Tree.has(self, path: Str) -> Bool { @node(path) is not none }
+
+pub fn Tree.entries(self) -> List<(Str, read Node)> {
+  claim every (path, _) in result { not is_git(path) }
+
+  var entries = List<(Str, read Node)>()
+  for path, node in @nodes {
+    if not is_git(path) { entries.push((path, node)) }
+  }
+
+  entries
+}
 
 // Resolves a path as the system would. Fails with the reason if it leads nowhere in the tree.
 pub fn Tree.follow(self, path: Str) -> Trail {
@@ -69,29 +105,23 @@ pub fn Tree.source_of(self, entry: Str) -> Text {
 }
 
 pub fn Tree.listing(self) -> Listing {
-  var listing = Map<Text, List<Str>>()
-  for path, _ in @nodes { listing.get_or_insert(parent(path), []).push(path) }
-  listing
-}
-
-// Leaves out what's named .git, and any link to that. The links have to have been checked.
-pub fn Tree.listing_without_git(self) -> Listing {
-  var listing = @listing()
-  for _, edit entries in listing {
-    entries.retain(entry => not (is_git(entry) or is_git(@source_of(entry))))
+  claim every _, paths in result {
+    every path in paths { not is_git(path) }
   }
 
+  var listing = Map<Text, List<Str>>()
+  for (path, _) in @entries() { listing.get_or_insert(parent(path), []).push(path) }
   listing
 }
 
 // Returns the real paths of the files among these paths, and of all those below the folders among
-// them. Links to folders are followed, and a link to a file counts as a file.
+// them. Links to folders are followed, and a link counts as a file if it leads to one.
 pub fn Tree.files_in(self, listing: Listing, take paths: List<Text>) -> List<Text> {
   var waiting = paths, files = List<Text>(), entered = Set<Text>()
   while waiting.pop() is some(path) {
     source = @source_of(path)
     if not @is_folder(source) {
-      files.push(path)
+      if @has(source) { files.push(path) }
     } else if not entered.has(source) and listing.get(source) is some(entries) {
       entered.add(source)  // A link may lead back to a folder above it.
       for entry in entries { waiting.push(entry) }
@@ -105,6 +135,7 @@ fn parts_reversed(path: Str) -> List<Text> { path.split('/').map(part => "{part}
 
 pub fn Tree.is_folder(self, path: Str) -> Bool { path == "" or @nodes.get(path) is some(:folder) }
 
+// Returns every link that has to keep working, even one named .git.
 pub fn Tree.links(self) -> List<Text> {
   @nodes.filter_map((path, node) => if node is :link(_) { some(copy path) } else { none })
 }

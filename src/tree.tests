@@ -46,3 +46,12 @@ test "a relative target is short, and leads to the file" {
   to = each("y", "a/y", "a/b/y", "a/b/c/y")
   expect tree_of([to, "{from} -> {relative_target(from, to)}"]).follow(from).end == to
 }
+
+test "what's named .git can be reached by a path, but is never given as part of the tree" {
+  tree = tree_of(["a/pen", "a/.git", "a/history -> .git", ".git -> a", "b/.git -> gone"])
+  expect tree.entries().map(((path, _)) => "{path}") == ["a", "a/pen", "a/history", "b"]
+  expect tree.node(each(".git", "a/.git", "b/.git")) is none
+  expect tree.files_in(tree.listing(), [""]) == ["a/pen"]
+  expect tree.follow(".git/history").end == "a/.git"
+  expect tree.links() == ["a/history", ".git"]
+}
