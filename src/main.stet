@@ -35,6 +35,13 @@ type Command =
   | pack(icons: cli.File, out: cli.File)  // write a slimmed copy with no links to a new folder
   | lookup(icons: cli.File, name: Text, Wanted)  // show the files that one lookup tries
 
+fn Command.icons(self) -> Path {
+  match self {
+    :plan(icons, _) | :apply(icons) | :why(icons, _, _) | :pack(icons, _) | :lookup(icons, _, _) =>
+      icons.path()
+  }
+}
+
 type Files = List<Text> where it.size > 0
 
 data Subject {
@@ -76,7 +83,7 @@ claim before disk.apply(_, scan, approved, relied_on, source) {
           and approved.changes == made.changes(surveyed)
           and relied_on == supports.find(surveyed, made)
           and any report.preview(_, previewed, _) returned lines {
-            previewed == made and print_now(lines) returned _
+            previewed == made and print_or_fail(lines) returned _
           }
       }
   }
@@ -122,38 +129,31 @@ fn read_flat(options: Options, folder: io.Folder) -> (disk.Scan, Flat) {
   (scan, whole)
 }
 
-// The lock waits for any `apply` to finish.
-fn preview(options: Options, icons: Path) {
-  claim before print(_) { audit.approve returned _ }
+fn preview(options: Options, folder: io.Folder) {
+  claim before print_or_quit(_) { audit.approve returned _ }
 
-  folder = io.Folder.open_to_read(icons)
-  _lock = folder.lock(shared: true)
   survey = read_survey(options, folder)
   plan = plan.make(survey)
   _ = audit.approve(survey, plan.changes(survey))
   lost = disk.find_losses(folder, survey, plan)
-  print(report.preview(survey, plan, lost) + report.totals(survey, plan, is_done: false))
+  print_or_quit(report.preview(survey, plan, lost) + report.totals(survey, plan, is_done: false))
 }
 
-fn preview_pack(options: Options, icons: Path) {
-  claim before print(_) { audit.approve_pack returned _ }
+fn preview_pack(options: Options, folder: io.Folder) {
+  claim before print_or_quit(_) { audit.approve_pack returned _ }
 
-  folder = io.Folder.open_to_read(icons)
-  _lock = folder.lock(shared: true)
   (scan, whole) = read_flat(options, folder)
   disk.check_readable(folder, scan, whole)
   pack = packing.make(whole.survey)
   _ = audit.approve_pack(scan.tree, whole, pack.left_out)
-  print(report.of_pack(whole.survey, pack, is_done: false))
+  print_or_quit(report.of_pack(whole.survey, pack, is_done: false))
 }
 
-fn apply(options: Options, icons: Path) {
+fn apply(options: Options, folder: io.Folder) {
   claim if succeeds {
     after disk.apply(_, _, _, _, _) returned _ { audit.compare returned _ }
   }
 
-  folder = io.Folder.open_to_edit(icons)
-  _lock = folder.lock()
   source = read_config(folder, options.config)
   config = source.config
   scan = disk.scan(folder)
@@ -161,7 +161,7 @@ fn apply(options: Options, icons: Path) {
   before = disk.read_survey(folder, scan, config, edit gallery)
   plan = plan.make(before)
   approved = audit.approve(before, plan.changes(before))
-  print_now(report.preview(before, plan, disk.find_losses(folder, before, plan)))
+  print_or_fail(report.preview(before, plan, disk.find_losses(folder, before, plan)))
   disk.apply(folder, scan, approved, supports.find(before, plan), source)
 
   // This catches a disk that doesn't behave as the rehearsal did, or an edit made meanwhile.
@@ -175,16 +175,14 @@ fn apply(options: Options, icons: Path) {
     fail e
   }
 
-  print(report.totals(before, plan, is_done: true))
+  print_or_quit(report.totals(before, plan, is_done: true))
 }
 
-fn write_pack(options: Options, icons: Path, out: Path) {
-  claim before print_now(_) { output.create returned _ }
+fn write_pack(options: Options, folder: io.Folder, out: Path) {
+  claim before print_or_fail(_) { output.create returned _ }
 
-  folder = io.Folder.open_to_read(icons)
-  _lock = folder.lock(shared: true)
   var lines = List<Text>()
-  output.create(out, icons, tree => {
+  output.create(out, options.command.icons(), tree => {
     scan = disk.scan(folder)
     source = read_config(folder, options.config)
     var gallery = Gallery.new()
@@ -197,28 +195,22 @@ fn write_pack(options: Options, icons: Path, out: Path) {
     added
   })
 
-  print_now(lines)
+  print_or_fail(lines)
 }
 
-fn say_why(options: Options, icons: Path, files: [Text]) {
-  folder = io.Folder.open_to_read(icons)
-  _lock = folder.lock(shared: true)
+fn say_why(options: Options, folder: io.Folder, files: [Text]) {
   survey = read_survey(options, folder)
   plan = plan.make(survey)
-  print(files.flat_map(path => explain.file(survey, plan, path)))
+  print_or_quit(files.flat_map(path => explain.file(survey, plan, path)))
 }
 
-fn say_why_in_pack(options: Options, icons: Path, files: [Text]) {
-  folder = io.Folder.open_to_read(icons)
-  _lock = folder.lock(shared: true)
+fn say_why_in_pack(options: Options, folder: io.Folder, files: [Text]) {
   (_, whole) = read_flat(options, folder)
   pack = packing.make(whole.survey)
-  print(files.flat_map(path => explain.file_in_pack(whole.survey, pack, path)))
+  print_or_quit(files.flat_map(path => explain.file_in_pack(whole.survey, pack, path)))
 }
 
-fn look_up(options: Options, icons: Path, name: Str, wanted: Wanted) {
-  folder = io.Folder.open_to_read(icons)
-  _lock = folder.lock(shared: true)
+fn look_up(options: Options, folder: io.Folder, name: Str, wanted: Wanted) {
   config = read_config(folder, options.config).config
   if not config.themes.has(wanted.theme) {
     fail BadArgument { message: "there's no theme {wanted.theme}" }
@@ -237,7 +229,7 @@ fn look_up(options: Options, icons: Path, name: Str, wanted: Wanted) {
     missing: wanted.without,
   }
 
-  print(report.lookup(catalog.build(config, disk.scan(folder).tree, [name], [request])))
+  print_or_quit(report.lookup(catalog.build(config, disk.scan(folder).tree, [name], [request])))
 }
 
 fn run(options: Options) {
@@ -246,30 +238,37 @@ fn run(options: Options) {
     output.create never called and output.fill never called
   }
 
+  // `apply` has the folder to itself, and the other commands share it.
+  (icons, is_apply) = (options.command.icons(), options.command is :apply(_))
+  folder = if is_apply { io.Folder.open_to_edit(icons) } else { io.Folder.open_to_read(icons) }
+  _lock = folder.lock(shared: not is_apply)
   match options.command {
-    :plan(icons, subject) if subject.pack => preview_pack(options, icons.path())
-    :plan(icons, _) => preview(options, icons.path())
-    :apply(icons) => apply(options, icons.path())
-    :why(icons, files, subject) if subject.pack => say_why_in_pack(options, icons.path(), files)
-    :why(icons, files, _) => say_why(options, icons.path(), files)
-    :pack(icons, out) => write_pack(options, icons.path(), out.path()) catch output.Misplaced(why) {
+    :plan(_, subject) if subject.pack => preview_pack(options, folder)
+    :plan(_, _) => preview(options, folder)
+    :apply(_) => apply(options, folder)
+    :why(_, files, subject) if subject.pack => say_why_in_pack(options, folder, files)
+    :why(_, files, _) => say_why(options, folder, files)
+    :pack(_, out) => write_pack(options, folder, out.path()) catch output.Misplaced(why) {
       fail BadArgument { message: "{out.text()} {why.description}" }
     }
-    :lookup(icons, name, wanted) => look_up(options, icons.path(), name, wanted)
+    :lookup(_, name, wanted) => look_up(options, folder, name, wanted)
   }
 }
 
-// File names come from contributors, so they're kept from controlling the terminal.
-fn print(lines: [Text]) {
-  io.with_stdout(add => for line in lines { add("{printf.replace_control_chars(line)}\n") })
+// If the reader has closed the pipe, as `head` does, this ends the program quietly.
+fn print_or_quit(lines: [Text]) {
+  io.with_stdout(add => for line in lines { add(printable(line)) })
 }
 
-// If the reader has gone, `print` ends the program quietly, but this fails.
-fn print_now(lines: [Text]) {
+// This treats a closed pipe as a failure, for output that mustn't go unseen without a word.
+fn print_or_fail(lines: [Text]) {
   claim if succeeds { io.write_stdout returned _ }
 
-  io.write_stdout(lines.map(line => "{printf.replace_control_chars(line)}\n").join(""))
+  io.write_stdout(lines.map(printable).join(""))
 }
+
+// File names come from contributors, so they're kept from controlling the terminal.
+fn printable(line: Str) -> Text { "{printf.replace_control_chars(line)}\n" }
 
 fn complain(exit_code: u8, messages: [Text]) -> u8 {
   for message in messages { Log.line("iconslim: {system.unquoted_line(message)}") }
@@ -279,7 +278,7 @@ fn complain(exit_code: u8, messages: [Text]) -> u8 {
 pub fn main() -> u8 {
   options = cli.read<Options>("iconslim", prints_help: false) catch e {
     if e.reason is not :help { return complain(2, ["{e} (see --help)"]) }
-    print(e.help.map(line => "{line}")) catch cause { return complain(1, ["{cause}"]) }
+    print_or_quit(e.help.map(line => "{line}")) catch cause { return complain(1, ["{cause}"]) }
     return 0
   }
 
