@@ -108,12 +108,12 @@ pub fn approve_pack(original: Tree, whole: Flat, left_out: [IconId]) -> Approved
   ApprovedPack { sources, pictures: whole.pictures }
 }
 
-// The surveys have to share a configuration and a numbering of pictures.
-pub fn compare(before: Survey, after: Survey) {
-  (old_pictures, new_pictures) = (before.pictures_by_file(), after.pictures_by_file())
+// `pictures` has the files of `after` that lookups try, numbered as the survey's are.
+pub fn compare(before: Survey, after: Tree, pictures: Map<Text, Picture>) {
+  old_pictures = before.pictures_by_file()
   answers.compare(
     before.config,
     Snapshot.new(before.config, before.tree, old_pictures),
-    Snapshot.new(before.config, after.tree, new_pictures),
+    Snapshot.new(before.config, after, pictures),
   )
 }

@@ -97,9 +97,10 @@ test "refuses a link that the system would give up on, after the links to its fo
 test "a second survey shows a file that was edited in place" {
   before = survey_of(three_themes(), ["light/16/brush.png = a", "light/32/brush.png = a"])
   edited = survey_of(three_themes(), ["light/16/brush.png = a", "light/32/brush.png = b"])
-  expect compare(before, before) succeeds
-  expect compare(before, edited) fails answers.ChangedAnswer { lookup }
-    and lookup.request == Request { theme: "light", size: 32, scale: 1 }
+  expect compare(before, before.tree, before.pictures_by_file()) succeeds
+  expect compare(before, edited.tree, edited.pictures_by_file()) fails answers.ChangedAnswer {
+    lookup,
+  } and lookup.request == Request { theme: "light", size: 32, scale: 1 }
 }
 
 fn is_changed(start: World, end: World, query: Query) -> Bool {

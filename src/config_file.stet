@@ -8,7 +8,7 @@ const usual_name = "iconslim.json"
 // `named` is the path that --config gave. `stat` is from just before the file was read.
 pub type ConfigFile { pub readonly config: Config, named: Path?, stat: system.Stat }
 
-pub fn read(icons: io.Folder, named: Path?) -> ConfigFile {
+pub fn ConfigFile.read(icons: io.Folder, named: Path?) -> ConfigFile {
   file = if named is some(path) { io.open(path) } else { icons.open(usual_name) }
   stat = file.stat()
   ConfigFile { config: config.parse(file.read_all()), named, stat }

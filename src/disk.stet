@@ -1,8 +1,9 @@
-// Reads the icon folder, and makes approved changes to it.
+// Reads the icons' pictures, and makes approved changes to the icon folder.
 import file_details
 import io
-import system
 import ./audit { Approved }
+import ./baseline { Baseline, Scan, draft_beside }
+import ./catalog
 import ./config { Config }
 import ./config_file { ConfigFile }
 import ./flat { Flat }
@@ -11,49 +12,47 @@ import ./plan { Change, Plan }
 import ./pruning { Picture }
 import ./supports { Supports }
 import ./survey { Gallery, Survey }
-import ./tree { Node, Tree }
-
-// A new link is made under this name and then renamed, so that the icon is never missing.
-const draft_name = ".iconslim-draft"
-
-// `drafts` has the links that an interrupted run left behind, which aren't part of the tree.
-pub data Scan { tree: Tree, stats: Map<Text, system.Stat>, drafts: List<Text> }
+import ./tree { Tree }
 
 pub data Stopped { done: Size, cause: io.Error }
 
-// Lists the whole folder, without entering those named .git. Links outside the themes count too,
-// since one of them may point to an icon.
-pub fn scan(folder: io.Folder) -> Scan {
+// Only reads the files that some lookup tries. The gallery holds every picture's bytes, so a caller
+// that has no use for it should drop it before planning begins.
+pub fn read_survey(folder: io.Folder, baseline: Baseline) -> (Survey, Gallery) {
   claim if succeeds {
-    every draft in result.drafts { draft == draft_beside(draft) }
+    identical(result.0.config, baseline.config_file.config)
+      and identical(result.0.tree, baseline.scan.tree)
   }
 
-  var nodes = Map<Text, Node>(), stats = Map<Text, system.Stat>(), drafts = List<Text>()
-  for entry in folder.walk("", path => not tree.is_git(path)) {
-    if entry.stat.kind == :link and entry.name == draft_beside(entry.name) {
-      drafts.push(entry.name)
-      continue
-    }
+  var gallery = Gallery.new()
+  survey = survey.take_survey(baseline.config_file.config, baseline.scan.tree, path => {
+    gallery.number(folder.read(path))
+  })
 
-    stats[entry.name] = entry.stat
-    nodes[entry.name] = match entry.stat.kind {
-      :folder => :folder
-      :file => :file(entry.stat.size)
-      :link => :link(system.decode_file_name(file_details.link_target_in(folder, entry.name)))
-      :pipe | :socket | :char_device | :block_device | :unknown => :special
-    }
-  }
-
-  Scan { tree: Tree.new(nodes), stats, drafts }
+  (survey, gallery)
 }
 
-// Only reads the files that some lookup tries.
-pub fn read_survey(folder: io.Folder, scan: Scan, config: Config, edit gallery: Gallery) -> Survey {
-  survey.take_survey(config, scan.tree, path => gallery.number(folder.read(path)))
+// Like `read_survey`, for the copy with no links.
+pub fn read_flat(folder: io.Folder, baseline: Baseline) -> (Flat, Gallery) {
+  var gallery = Gallery.new()
+  whole = flat.take_survey(baseline.config_file.config, baseline.scan.tree, path => {
+    gallery.number(folder.read(path))
+  })
+
+  (whole, gallery)
 }
 
-pub fn read_flat(folder: io.Folder, scan: Scan, config: Config, edit gallery: Gallery) -> Flat {
-  flat.take_survey(config, scan.tree, path => gallery.number(folder.read(path)))
+// Returns the picture in each file that some lookup tries, numbered as in `known`. Like a survey,
+// it refuses bad links, but it has no need of the patterns.
+pub fn read_pictures(
+  folder: io.Folder,
+  config: Config,
+  tree: Tree,
+  take known: Gallery,
+) -> Map<Text, Picture> {
+  var gallery = known
+  icons = catalog.listed(config, tree).icons
+  Map.of(icons, icon => (icon.file, gallery.number(folder.read(icon.file))))
 }
 
 // A pack copies the files that lookups don't try, too.
@@ -72,19 +71,13 @@ pub fn find_losses(folder: io.Folder, survey: Survey, plan: Plan) -> Set<Picture
 
 // Each change is durable before the next begins, since a removal may only be safe after an earlier
 // one. The sync at the start covers the last change of a run that was killed.
-pub fn apply(
-  folder: io.Folder,
-  scan: Scan,
-  approved: Approved,
-  supports: Supports,
-  source: ConfigFile,
-) {
+pub fn apply(folder: io.Folder, baseline: Baseline, approved: Approved, supports: Supports) {
   // The approved changes are made once each and in order, and none follows a failure.
-  claim before make(_, _, change, relied_on, checked) {
+  claim before make(_, checked, change, relied_on) {
     approved.changes.get(make.calls.size) == change
       and supports.get(change.path()) is some(paths)
       and relied_on == paths
-      and identical(checked, source)
+      and identical(checked, baseline)
       and make never failed
       and io.Folder.sync_tree returned _
   }
@@ -95,15 +88,15 @@ pub fn apply(
 
   // Nothing else is written, apart from clearing away old drafts.
   claim never uses files except [files.read, make, remove_draft, io.Folder.sync_tree]
-  claim before remove_draft(_, draft) { scan.drafts.has(draft) }
+  claim before remove_draft(_, draft) { baseline.scan.drafts.has(draft) }
 
   var done: Size = 0
   {
-    source.check_unchanged(folder)
-    for draft in scan.drafts { remove_draft(folder, draft) }
+    baseline.config_file.check_unchanged(folder)
+    for draft in baseline.scan.drafts { remove_draft(folder, draft) }
     folder.sync_tree()
     for change in approved.changes {
-      make(folder, scan, change, supports[change.path()], source)
+      make(folder, baseline, change, supports[change.path()])
       done += 1
     }
   } catch cause {
@@ -118,7 +111,7 @@ fn remove_draft(folder: io.Folder, draft: Str) {
   folder.remove(draft)
 }
 
-fn make(folder: io.Folder, scan: Scan, change: Change, relied_on: [Text], source: ConfigFile) {
+fn make(folder: io.Folder, baseline: Baseline, change: Change, relied_on: [Text]) {
   claim never uses files except [
     files.read,
     io.Folder.remove,
@@ -127,7 +120,7 @@ fn make(folder: io.Folder, scan: Scan, change: Change, relied_on: [Text], source
   ]
   claim before io.Folder.remove(_, removed, durable) {
     durable and match change {
-      :remove(path) => removed == path and is_checked(path, relied_on, source)
+      :remove(path) => removed == path and is_checked(baseline, path, relied_on)
       :link(path, _) => removed == draft_beside(path)
     }
   }
@@ -142,7 +135,7 @@ fn make(folder: io.Folder, scan: Scan, change: Change, relied_on: [Text], source
       and durable
       and into is none
       and file_details.make_symlink_below(at: from) returned _
-      and is_checked(path, relied_on, source)
+      and is_checked(baseline, path, relied_on)
   }
 
   claim if succeeds {
@@ -154,18 +147,15 @@ fn make(folder: io.Folder, scan: Scan, change: Change, relied_on: [Text], source
 
   match change {
     :remove(path) => {
-      for support in relied_on { check_unchanged(folder, scan, support) }
-      source.check_unchanged(folder)
-      check_unchanged(folder, scan, path)
+      baseline.check_before_change(folder, path, relied_on)
       folder.remove(path)
     }
     :link(path, target) => {
+      // The draft is made before the check, so that the rename can follow that at once.
       draft = draft_beside(path)
       file_details.make_symlink_below(folder, draft, target)
       {
-        for support in relied_on { check_unchanged(folder, scan, support) }
-        source.check_unchanged(folder)
-        check_unchanged(folder, scan, path)
+        baseline.check_before_change(folder, path, relied_on)
         folder.rename(draft, path)
       } catch cause {
         folder.remove(draft) catch _ {}  // If this fails too, the next run removes it.
@@ -176,24 +166,8 @@ fn make(folder: io.Folder, scan: Scan, change: Change, relied_on: [Text], source
 }
 
 // The configuration, the icon and all that its change relies on have been checked for edits.
-spec fn is_checked(path: Text, relied_on: [Text], source: ConfigFile) -> Bool {
-  ConfigFile.check_unchanged(source) returned _
-    and check_unchanged(path: path) returned _
-    and every support in relied_on { check_unchanged(path: support) returned _ }
+spec fn is_checked(baseline: Baseline, path: Text, relied_on: [Text]) -> Bool {
+  ConfigFile.check_unchanged(baseline.config_file) returned _
+    and Scan.check_unchanged(path: path) returned _
+    and every support in relied_on { Scan.check_unchanged(path: support) returned _ }
 }
-
-// Editors don't take our lock, so someone may have saved a new drawing here since the scan.
-pub fn check_unchanged(folder: io.Folder, scan: Scan, path: Str) {
-  now = folder.stat(path)
-
-  // Our own changes alter a folder's time and size, so it only has to be there still.
-  is_same = if scan.tree.is_folder(path) {
-    now?.kind == :folder
-  } else {
-    now == scan.stats.get(path)
-  }
-
-  if not is_same { fail folder.error(path, :changed) }
-}
-
-fn draft_beside(path: Str) -> Text { tree.join(tree.parent(path), draft_name) }

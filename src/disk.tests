@@ -2,7 +2,7 @@ import json
 import random
 import system { FakeDisk }
 import ./audit
-import ./fixtures { three_themes }
+import ./fixtures { config_json, three_themes }
 import ./model { World }
 
 const picture = "a picture that's longer than a link to it"
@@ -27,14 +27,12 @@ fn slim(meanwhile: fn(io.Folder) fails io.Error) {
 
 fn slim_folder(folder: io.Folder, config: Config, meanwhile: fn(io.Folder) fails io.Error) {
   folder.save("iconslim.json", json.encode(config))
-  source = config_file.read(folder, none)
-  found = scan(folder)
-  var gallery = Gallery.new()
-  survey = read_survey(folder, found, config, edit gallery)
+  baseline = Baseline.read(folder, none)
+  (survey, _) = read_survey(folder, baseline)
   plan = plan.make(survey)
   approved = audit.approve(survey, plan.changes(survey))
   meanwhile(folder)
-  apply(folder, found, approved, supports.find(survey, plan), source)
+  apply(folder, baseline, approved, supports.find(survey, plan))
 }
 
 test "a drawing that's saved after the scan isn't removed or replaced" {
@@ -46,7 +44,7 @@ test "a drawing that's saved after the scan isn't removed or replaced" {
 
   folder = io.Folder.open_to_read("icons")
   expect folder.read_text(path) == "a new drawing"
-  expect scan(folder).drafts == []
+  expect Scan.read(folder).drafts == []
 }
 
 test "a copy stays if the file that was to take its place is redrawn or deleted after the scan" {
@@ -98,8 +96,8 @@ test "a file that may not be read doesn't count as a copy, and doesn't stop the 
   folder.save("light/16/edit-copy.png", "shown")
   folder.save("light/16/edit.png", "hidden")
   folder.save("private.png", "hidden")
-  var gallery = Gallery.new()
-  survey = read_survey(folder, scan(folder), three_themes(), edit gallery)
+  folder.save("iconslim.json", config_json)
+  (survey, _) = read_survey(folder, Baseline.read(folder, none))
   expect find_losses(folder, survey, plan.make(survey)).is_empty()
   file_details.chmod("icons/private.png", 0)
   expect find_losses(folder, survey, plan.make(survey)).size == 1
@@ -148,7 +146,7 @@ test "whichever files are edited after the scan, apply destroys no picture in us
 // What each listed lookup shows on the disk, with each set of optional themes missing.
 fn answers_in(folder: io.Folder, config: Config) -> List<Text?> {
   var world = World { config, files: Map(), links: Map() }
-  tree = scan(folder).tree
+  tree = Scan.read(folder).tree
   for (path, node) in tree.entries() {
     if node is :file(_) { world.files[path] = folder.read_text(path) }
     if node is :link(target) { world.links[path] = target }

@@ -7,12 +7,12 @@ import printf
 import system
 import ./answers
 import ./audit
+import ./baseline { Baseline, Scan }
 import ./catalog { Request }
-import ./config { Config, Measure }
+import ./config { Measure }
 import ./config_file { ConfigFile }
 import ./disk
 import ./explain
-import ./flat { Flat }
 import ./keeping
 import ./output
 import ./packing
@@ -34,6 +34,8 @@ type Command =
   | why(icons: cli.File, files: Files, Subject)
   | pack(icons: cli.File, out: cli.File)  // write a slimmed copy with no links to a new folder
   | lookup(icons: cli.File, name: Text, Wanted)  // show the files that one lookup tries
+
+fn Options.named_config(self) -> Path? { @config?.path() }
 
 fn Command.icons(self) -> Path {
   match self {
@@ -73,27 +75,26 @@ claim never uses files except [
 // print.
 claim never uses Stdout except [io.with_stdout, io.write_stdout, cli.read]
 
-// What it's given are the changes of a plan that was made for this scan, and has been previewed.
-claim before disk.apply(_, scan, approved, relied_on, source) {
-  any disk.read_survey(_, scanned, config, _) returned surveyed {
-    identical(scanned, scan)
-      and identical(config, source.config)
-      and any plan.make(planned_for) returned made {
-        identical(planned_for, surveyed)
-          and approved.changes == made.changes(surveyed)
-          and relied_on == supports.find(surveyed, made)
-          and any report.preview(_, previewed, _) returned lines {
-            previewed == made and print_or_fail(lines) returned _
-          }
-      }
+// What it's given are the changes of a plan that was made for this baseline, and has been
+// previewed.
+claim before disk.apply(_, baseline, approved, relied_on) {
+  any disk.read_survey(_, surveyed_from) returned (surveyed, _) {
+    identical(surveyed_from, baseline) and any plan.make(planned_for) returned made {
+      identical(planned_for, surveyed)
+        and approved.changes == made.changes(surveyed)
+        and relied_on == supports.find(surveyed, made)
+        and any report.preview(_, previewed, _) returned lines {
+          previewed == made and print_or_fail(lines) returned _
+        }
+    }
   }
 }
 
 // A pack is written as it was approved, and that's the pack that's reported.
-claim before output.fill(_, _, scan, approved, _) {
+claim before output.fill(_, _, baseline, approved, _) {
   any audit.approve_pack(original, whole, left_out) returned audited {
     identical(audited, approved)
-      and identical(original, scan.tree)
+      and identical(original, baseline.scan.tree)
       and any packing.make(planned_for) returned made {
         identical(planned_for, whole.survey)
           and left_out == made.left_out
@@ -109,30 +110,10 @@ claim before output.fill(_, _, _, approved, _) {
 
 data BadArgument { message: Text }
 
-fn read_config(folder: io.Folder, named: cli.File?) -> ConfigFile {
-  config_file.read(folder, named?.path())
-}
-
-// The gallery holds every picture's bytes, so it's dropped before planning begins.
-fn read_survey(options: Options, folder: io.Folder) -> Survey {
-  config = read_config(folder, options.config).config
-  var gallery = Gallery.new()
-  disk.read_survey(folder, disk.scan(folder), config, edit gallery)
-}
-
-// The same goes for this gallery.
-fn read_flat(options: Options, folder: io.Folder) -> (disk.Scan, Flat) {
-  config = read_config(folder, options.config).config
-  scan = disk.scan(folder)
-  var gallery = Gallery.new()
-  whole = disk.read_flat(folder, scan, config, edit gallery)
-  (scan, whole)
-}
-
 fn preview(options: Options, folder: io.Folder) {
   claim before print_or_quit(_) { audit.approve returned _ }
 
-  survey = read_survey(options, folder)
+  (survey, _) = disk.read_survey(folder, Baseline.read(folder, options.named_config()))
   plan = plan.make(survey)
   _ = audit.approve(survey, plan.changes(survey))
   lost = disk.find_losses(folder, survey, plan)
@@ -142,35 +123,26 @@ fn preview(options: Options, folder: io.Folder) {
 fn preview_pack(options: Options, folder: io.Folder) {
   claim before print_or_quit(_) { audit.approve_pack returned _ }
 
-  (scan, whole) = read_flat(options, folder)
-  disk.check_readable(folder, scan, whole)
+  baseline = Baseline.read(folder, options.named_config())
+  (whole, _) = disk.read_flat(folder, baseline)
+  disk.check_readable(folder, baseline.scan, whole)
   pack = packing.make(whole.survey)
-  _ = audit.approve_pack(scan.tree, whole, pack.left_out)
+  _ = audit.approve_pack(baseline.scan.tree, whole, pack.left_out)
   print_or_quit(report.of_pack(whole.survey, pack, is_done: false))
 }
 
 fn apply(options: Options, folder: io.Folder) {
   claim if succeeds {
-    after disk.apply(_, _, _, _, _) returned _ { audit.compare returned _ }
+    after disk.apply(_, _, _, _) returned _ { audit.compare returned _ }
   }
 
-  source = read_config(folder, options.config)
-  config = source.config
-  scan = disk.scan(folder)
-  var gallery = Gallery.new()
-  before = disk.read_survey(folder, scan, config, edit gallery)
+  baseline = Baseline.read(folder, options.named_config())
+  (before, gallery) = disk.read_survey(folder, baseline)
   plan = plan.make(before)
   approved = audit.approve(before, plan.changes(before))
   print_or_fail(report.preview(before, plan, disk.find_losses(folder, before, plan)))
-  disk.apply(folder, scan, approved, supports.find(before, plan), source)
-
-  // This catches a disk that doesn't behave as the rehearsal did, or an edit made meanwhile.
-  // The patterns aren't matched again, since a mistyped one promises that nothing has changed.
-  {
-    after = disk.read_survey(folder, disk.scan(folder), Config { ..config, keep: [] }, edit gallery)
-    audit.compare(before, after)
-    source.check_unchanged(folder)
-  } catch e {
+  disk.apply(folder, baseline, approved, supports.find(before, plan))
+  confirm(folder, baseline, before, gallery) catch e {
     Log.line("iconslim: the changes were made, but they couldn't be confirmed")
     fail e
   }
@@ -178,40 +150,47 @@ fn apply(options: Options, folder: io.Folder) {
   print_or_quit(report.totals(before, plan, is_done: true))
 }
 
+// Reads the changed folder, and compares its answers with those before. This catches a disk that
+// doesn't behave as the rehearsal did, or an edit made meanwhile.
+fn confirm(folder: io.Folder, baseline: Baseline, before: Survey, take gallery: Gallery) {
+  after = Scan.read(folder).tree
+  audit.compare(before, after, disk.read_pictures(folder, before.config, after, gallery))
+  baseline.config_file.check_unchanged(folder)
+}
+
 fn write_pack(options: Options, folder: io.Folder, out: Path) {
   claim before print_or_fail(_) { output.create returned _ }
 
   var lines = List<Text>()
   output.create(out, options.command.icons(), tree => {
-    scan = disk.scan(folder)
-    source = read_config(folder, options.config)
-    var gallery = Gallery.new()
-    whole = disk.read_flat(folder, scan, source.config, edit gallery)
+    // Unlike `Baseline.read`, this reports a folder that can't be listed before a bad
+    // configuration.
+    scan = Scan.read(folder)
+    baseline = Baseline { scan, config_file: ConfigFile.read(folder, options.named_config()) }
+    (whole, gallery) = disk.read_flat(folder, baseline)
     pack = packing.make(whole.survey)
-    approved = audit.approve_pack(scan.tree, whole, pack.left_out)
+    approved = audit.approve_pack(baseline.scan.tree, whole, pack.left_out)
     lines = report.of_pack(whole.survey, pack, is_done: true)
-    added = output.fill(edit tree, folder, scan, approved, gallery)
-    source.check_unchanged(folder)
-    added
+    output.fill(edit tree, folder, baseline, approved, gallery)
   })
 
   print_or_fail(lines)
 }
 
 fn say_why(options: Options, folder: io.Folder, files: [Text]) {
-  survey = read_survey(options, folder)
+  (survey, _) = disk.read_survey(folder, Baseline.read(folder, options.named_config()))
   plan = plan.make(survey)
   print_or_quit(files.flat_map(path => explain.file(survey, plan, path)))
 }
 
 fn say_why_in_pack(options: Options, folder: io.Folder, files: [Text]) {
-  (_, whole) = read_flat(options, folder)
+  (whole, _) = disk.read_flat(folder, Baseline.read(folder, options.named_config()))
   pack = packing.make(whole.survey)
   print_or_quit(files.flat_map(path => explain.file_in_pack(whole.survey, pack, path)))
 }
 
 fn look_up(options: Options, folder: io.Folder, name: Str, wanted: Wanted) {
-  config = read_config(folder, options.config).config
+  config = ConfigFile.read(folder, options.named_config()).config
   if not config.themes.has(wanted.theme) {
     fail BadArgument { message: "there's no theme {wanted.theme}" }
   }
@@ -229,7 +208,7 @@ fn look_up(options: Options, folder: io.Folder, name: Str, wanted: Wanted) {
     missing: wanted.without,
   }
 
-  print_or_quit(report.lookup(catalog.build(config, disk.scan(folder).tree, [name], [request])))
+  print_or_quit(report.lookup(catalog.build(config, Scan.read(folder).tree, [name], [request])))
 }
 
 fn run(options: Options) {

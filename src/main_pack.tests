@@ -143,6 +143,16 @@ test "a file that can't be read is named, even if it isn't an icon" with scenari
   })
 }
 
+test "a folder that can't be listed comes before a bad configuration, but only for pack"
+    with scenarios {
+  with_pens(() => {
+    configure(Config { ..pen_config(), sizes: [] })
+    on_machine(() => file_details.chmod("icons/dark/16", 0))
+    expect run_command("pack icons out") == refused(1, `"icons/dark/16": access is denied`)
+    expect run_command("plan icons --pack") == refused(2, `in the configuration, "sizes" is empty`)
+  })
+}
+
 test "pack refuses a name that's taken, or that's inside the icon folder" with scenarios {
   with_pens(() => {
     write_file("file", "mine")

@@ -5,7 +5,7 @@ import file_trees { TreeWriter }
 import io
 import system
 import ./audit { ApprovedPack }
-import ./disk { Scan }
+import ./baseline { Baseline }
 import ./survey { Gallery }
 
 // Why a pack can't have the name that it was given.
@@ -79,7 +79,7 @@ fn has_just(out: Path, paths: [Text]) -> Bool {
 pub fn fill(
   edit tree: TreeWriter,
   icons: io.Folder,
-  scan: Scan,
+  baseline: Baseline,
   approved: ApprovedPack,
   gallery: Gallery,
 ) -> List<Text> {
@@ -92,7 +92,7 @@ pub fn fill(
   }
 
   for path, source in approved.sources {
-    if scan.tree.is_folder(source) {
+    if baseline.scan.tree.is_folder(source) {
       tree.add_folder(path, file_details.metadata_of(icons.subfolder(source)).mode)
       continue
     }
@@ -109,10 +109,6 @@ pub fn fill(
     })
   }
 
-  // The plan rests on the configuration too, and the savings on the icons that are left out.
-  for (path, node) in scan.tree.entries() {
-    if node is not :folder { disk.check_unchanged(icons, scan, path) }
-  }
-
+  baseline.check_all(icons)
   approved.sources.keys()
 }

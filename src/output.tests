@@ -1,7 +1,8 @@
 import system { FakeDisk }
 import unix
 import ./audit
-import ./fixtures { config_json, three_themes }
+import ./disk
+import ./fixtures { config_json }
 import ./packing
 
 // A pack of these leaves out dark's brush.
@@ -18,13 +19,12 @@ with Fs, Disk, FileInfo, FileControl = disk_with_icons(), Process = unix.FakePro
 
 fn pack(meanwhile: fn() fails io.Error) {
   icons = io.Folder.open_to_read("icons")
-  scan = disk.scan(icons)
-  var gallery = Gallery.new()
-  whole = disk.read_flat(icons, scan, three_themes(), edit gallery)
-  approved = audit.approve_pack(scan.tree, whole, packing.make(whole.survey).left_out)
+  baseline = Baseline.read(icons, none)
+  (whole, gallery) = disk.read_flat(icons, baseline)
+  approved = audit.approve_pack(baseline.scan.tree, whole, packing.make(whole.survey).left_out)
   create("out", "icons", tree => {
     meanwhile()
-    fill(edit tree, icons, scan, approved, gallery)
+    fill(edit tree, icons, baseline, approved, gallery)
   })
 }
 
