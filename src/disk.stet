@@ -73,10 +73,10 @@ pub fn find_losses(folder: io.Folder, survey: Survey, plan: Plan) -> Set<Picture
 // one. The sync at the start covers the last change of a run that was killed.
 pub fn apply(folder: io.Folder, baseline: Baseline, approved: Approved, supports: Supports) {
   // The approved changes are made once each and in order, and none follows a failure.
-  claim before make(_, checked, change, relied_on) {
+  claim before make(_, checked, change, given) {
     approved.changes.get(make.calls.size) == change
       and supports.get(change.path()) is some(paths)
-      and relied_on == paths
+      and given == paths
       and identical(checked, baseline)
       and make never failed
       and io.Folder.sync_tree returned _
@@ -111,7 +111,7 @@ fn remove_draft(folder: io.Folder, draft: Str) {
   folder.remove(draft)
 }
 
-fn make(folder: io.Folder, baseline: Baseline, change: Change, relied_on: [Text]) {
+fn make(folder: io.Folder, baseline: Baseline, change: Change, supports: [Text]) {
   claim never uses files except [
     files.read,
     io.Folder.remove,
@@ -120,7 +120,7 @@ fn make(folder: io.Folder, baseline: Baseline, change: Change, relied_on: [Text]
   ]
   claim before io.Folder.remove(_, removed, durable) {
     durable and match change {
-      :remove(path) => removed == path and is_checked(baseline, path, relied_on)
+      :remove(path) => removed == path and is_checked(baseline, path, supports)
       :link(path, _) => removed == draft_beside(path)
     }
   }
@@ -135,7 +135,7 @@ fn make(folder: io.Folder, baseline: Baseline, change: Change, relied_on: [Text]
       and durable
       and into is none
       and file_details.make_symlink_below(at: from) returned _
-      and is_checked(baseline, path, relied_on)
+      and is_checked(baseline, path, supports)
   }
 
   claim if succeeds {
@@ -147,7 +147,7 @@ fn make(folder: io.Folder, baseline: Baseline, change: Change, relied_on: [Text]
 
   match change {
     :remove(path) => {
-      baseline.check_before_change(folder, path, relied_on)
+      baseline.check_before_change(folder, path, supports)
       folder.remove(path)
     }
     :link(path, target) => {
@@ -155,7 +155,7 @@ fn make(folder: io.Folder, baseline: Baseline, change: Change, relied_on: [Text]
       draft = draft_beside(path)
       file_details.make_symlink_below(folder, draft, target)
       {
-        baseline.check_before_change(folder, path, relied_on)
+        baseline.check_before_change(folder, path, supports)
         folder.rename(draft, path)
       } catch cause {
         folder.remove(draft) catch _ {}  // If this fails too, the next run removes it.
@@ -165,9 +165,9 @@ fn make(folder: io.Folder, baseline: Baseline, change: Change, relied_on: [Text]
   }
 }
 
-// The configuration, the icon and all that its change relies on have been checked for edits.
-spec fn is_checked(baseline: Baseline, path: Text, relied_on: [Text]) -> Bool {
+// The configuration, the icon and its supports have been checked for edits.
+spec fn is_checked(baseline: Baseline, path: Text, supports: [Text]) -> Bool {
   ConfigFile.check_unchanged(baseline.config_file) returned _
     and Scan.check_unchanged(path: path) returned _
-    and every support in relied_on { Scan.check_unchanged(path: support) returned _ }
+    and every support in supports { Scan.check_unchanged(path: support) returned _ }
 }

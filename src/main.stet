@@ -77,12 +77,12 @@ claim never uses Stdout except [io.with_stdout, io.write_stdout, cli.read]
 
 // What it's given are the changes of a plan that was made for this baseline, and has been
 // previewed.
-claim before disk.apply(_, baseline, approved, relied_on) {
+claim before disk.apply(_, baseline, approved, found_supports) {
   any disk.read_survey(_, surveyed_from) returned (surveyed, _) {
     identical(surveyed_from, baseline) and any plan.make(planned_for) returned made {
       identical(planned_for, surveyed)
         and approved.changes == made.changes(surveyed)
-        and relied_on == supports.find(surveyed, made)
+        and found_supports == supports.find(surveyed, made)
         and any report.preview(_, previewed, _) returned lines {
           previewed == made and print_or_fail(lines) returned _
         }

@@ -1,4 +1,5 @@
-import ./fixtures { survey_of, three_themes }
+import ./fixtures { survey_of, survey_world, three_themes }
+import ./model
 
 fn supports_of(path: Str, lines: [Text]) -> List<Text> {
   survey = survey_of(three_themes(), lines)
@@ -34,4 +35,22 @@ test "an icon that no lookup reaches relies on what hides it" {
 test "a new link relies on its target" {
   lines: List<Text> = ["light/16/brush.png = a", "light/16/edit-copy.png = a"]
   expect supports_of("light/16/edit-copy.png", lines) == ["light/16/brush.png"]
+}
+
+test "in each search, a removal has a support that comes before it or takes over" (seed: u64) {
+  survey = survey_world(model.random_world(seed))
+  removals = plan.make(survey).removals
+  found = find_for_lookups(survey, removals)
+  for step, id in removals {
+    expect found[id].all(support => not removals[..=step].has(support))
+    for search in survey.catalog.searches {
+      left = search.filter(other => not removals[..step].has(other))
+      at = left.find(id) else continue
+      if at == 0 {
+        expect left.first_where(other => other != id) is some(next) and found[id].has(next)
+      } else {
+        expect left[..at].any(earlier => found[id].has(earlier))
+      }
+    }
+  }
 }
