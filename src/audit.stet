@@ -9,6 +9,7 @@ import ./pruning { Picture }
 import ./snapshot { Snapshot }
 import ./survey { Survey }
 import ./tree { Tree }
+import ./pathname
 
 // Only this module can make one, so whatever takes it can't be given an unchecked plan.
 pub type Approved { pub readonly changes: List<Change> }
@@ -44,7 +45,7 @@ fn check_icons_open(survey: Survey, version: Tree) {
   var problems = List<Text>()
   for id in survey.ids() {
     for folder in survey.catalog.linked_folders_of(id) {
-      path = tree.join(folder, tree.last_part(survey.path(id)))
+      path = pathname.join(folder, pathname.last_part(survey.path(id)))
       if version.has(survey.path(id)) and version.destination(path) is none {
         problems.push("{path} can't be opened, since its path has too many links")
       }
@@ -62,7 +63,7 @@ fn is_sound_link(config: Config, after: Tree, pictures: Map<Text, Picture>, link
     and trail.visited.filter(path => not after.is_folder(path)) == [copy link, trail.end]
     and pictures.get(link) is some(picture)
     and pictures.get(trail.end) == picture
-    and not config.is_optional(tree.top_folder(trail.end))
+    and not config.is_optional(pathname.top_folder(trail.end))
 }
 
 pub fn rehearse(take tree: Tree, changes: [Change]) -> Tree {

@@ -6,6 +6,7 @@ import ./fixtures {
   world_of,
 }
 import ./model { Query, World }
+import ./pathname
 
 fn audit(changes: [Change]) -> Text {
   survey = survey_of(three_themes(), [
@@ -156,7 +157,7 @@ test "a pack is refused if it would show an icon that takes too many links to re
 // Whether each of these paths that has something at it can be opened.
 fn World.opens_all(self, paths: [Text]) -> Bool {
   paths.all(path => {
-    real = "light/real/{tree.last_part(path)}"
+    real = "light/real/{pathname.last_part(path)}"
     not (@files.has(real) or @links.has(real)) or @open(path, []) is not none
   })
 }

@@ -4,7 +4,8 @@ import file_details
 import io
 import system
 import ./config_file { ConfigFile }
-import ./tree { Node, Tree }
+import ./tree { Node, Tree, is_git }
+import ./pathname
 
 // A new link is made under this name and then renamed, so that the icon is never missing.
 const draft_name = ".iconslim-draft"
@@ -15,7 +16,7 @@ pub data Scan { tree: Tree, stats: Map<Text, system.Stat>, drafts: List<Text> }
 // All that a plan or a pack starts from.
 pub data Baseline { config_file: ConfigFile, scan: Scan }
 
-pub fn draft_beside(path: Str) -> Text { tree.join(tree.parent(path), draft_name) }
+pub fn draft_beside(path: Str) -> Text { pathname.join(pathname.parent(path), draft_name) }
 
 // Lists the whole folder, without entering those named .git. Links outside the themes count too,
 // since one of them may point to an icon.
@@ -25,7 +26,7 @@ pub fn Scan.read(folder: io.Folder) -> Scan {
   }
 
   var nodes = Map<Text, Node>(), stats = Map<Text, system.Stat>(), drafts = List<Text>()
-  for entry in folder.walk("", path => not tree.is_git(path)) {
+  for entry in folder.walk("", path => not is_git(path)) {
     if entry.stat.kind == :link and entry.name == draft_beside(entry.name) {
       drafts.push(entry.name)
       continue

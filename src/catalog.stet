@@ -1,7 +1,8 @@
 // Lists the lookups, and for each one the existing files that it would try, in order.
 import ./config { Config, Measure }
 import ./search { Place }
-import ./tree as trees { Tree }
+import ./tree { Tree }
+import ./pathname
 
 // A position in `Catalog.icons`. There are millions of these in a large catalog, so it's small.
 pub type IconId = u32
@@ -36,7 +37,7 @@ pub fn Catalog.lookup(self, search: Size) -> Lookup {
 
 // Returns the other paths by which lookups reach an icon's folder, such as a dark/16 that's a link.
 pub fn Catalog.linked_folders_of(self, id: IconId) -> List<Text> {
-  @linked_folders.get(trees.parent(@icons[id].path)) else []
+  @linked_folders.get(pathname.parent(@icons[id].path)) else []
 }
 
 // Builds the catalog of every listed combination.
@@ -185,7 +186,7 @@ fn Finder.find(edit self, config: Config, tree: Tree, name: Str, place: Place) -
   folder = @real_folders[place.theme][place.folder] else return []
   var found = List<IconId>()
   for extension in config.extensions {
-    path = trees.join(folder, "{name}.{extension}")
+    path = pathname.join(folder, "{name}.{extension}")
     if not tree.has(path) { continue }
     if not @ids.has(path) {
       @ids[path] = u32(@icons.size)

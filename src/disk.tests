@@ -4,6 +4,7 @@ import system { FakeDisk }
 import ./audit
 import ./fixtures { config_json, three_themes }
 import ./model { World }
+import ./pathname
 
 const picture = "a picture that's longer than a link to it"
 
@@ -107,7 +108,7 @@ fn World.save(self) -> io.Folder {
   folder = io.Folder.open_or_create("world")
   for theme, _ in @config.themes { folder.make_folders(theme) }
   for path in @files.keys() + @links.keys() {
-    if path.has('/') { folder.make_folders(tree.parent(path)) }
+    if path.has('/') { folder.make_folders(pathname.parent(path)) }
   }
 
   for path, contents in @files { folder.save(path, contents) }

@@ -6,7 +6,7 @@ import ./plan { Plan }
 import ./pruning { Need }
 import ./removing { Hold }
 import ./survey { Survey }
-import ./tree
+import ./pathname
 
 pub data NoSuchFile { path: Text }
 
@@ -48,7 +48,7 @@ fn any_file(survey: Survey, path: Str, explain_icon: fn(IconId) -> List<Text>) -
   }
 
   trail = survey.tree.follow(folder) catch _ { fail NoSuchFile { path } }
-  real_path = tree.join(trail.end, name)
+  real_path = pathname.join(trail.end, name)
   if not survey.tree.has(real_path) or survey.tree.is_folder(real_path) { fail NoSuchFile { path } }
 
   id = survey.catalog.icons.find_where(icon => icon.path == real_path)

@@ -6,6 +6,7 @@ import ./model { Query, World }
 import ./plan { Change }
 import ./survey { Gallery, Survey }
 import ./tree { Node, Tree }
+import ./pathname
 
 pub const config_json = """
   \{
@@ -52,7 +53,7 @@ pub fn tree_with_themes(lines: [Text], config: Config = three_themes()) -> Tree 
 pub fn chain(path: Str, end: Str, length: Int) -> List<Text> {
   List.filled_by(length, at => {
     link = if at == 0 { "{path}" } else { "{path}-{at}" }
-    text = if at == length - 1 { "{end}" } else { "{tree.last_part(path)}-{at + 1}" }
+    text = if at == length - 1 { "{end}" } else { "{pathname.last_part(path)}-{at + 1}" }
     "{link} -> {text}"
   })
 }

@@ -3,7 +3,8 @@ import ./catalog
 import ./config { Config }
 import ./pruning { Picture }
 import ./survey { Survey }
-import ./tree as trees { Node, Tree }
+import ./tree { Node, Tree, is_git }
+import ./pathname
 
 // For each path in a copy, the real file or folder that it's copied from. A folder comes before
 // what's in it.
@@ -15,7 +16,7 @@ pub data Flat { sources: Sources, pictures: Map<Text, Picture>, survey: Survey }
 // Fails with `catalog.Unusable` if a plan would, or if something can't be copied.
 pub fn take_survey<E>(config: Config, tree: Tree, picture_in: fn(Str) -> Picture fails E) -> Flat {
   claim if succeeds {
-    every path, _ in result.sources { not trees.is_git(path) }
+    every path, _ in result.sources { not is_git(path) }
   }
 
   catalog.check_usable(config, tree)
@@ -40,7 +41,7 @@ data Visit { path: Text, source: Text, links: List<Text> }
 
 fn find_sources(tree: Tree) -> Sources {
   claim if succeeds {
-    every path, _ in result { not trees.is_git(path) }
+    every path, _ in result { not is_git(path) }
   }
 
   listing = tree.listing()
@@ -49,9 +50,9 @@ fn find_sources(tree: Tree) -> Sources {
   while waiting.pop() is some(visit) {
     entries = listing.get(visit.source) else continue
     for entry in entries {
-      path = trees.join(visit.path, trees.last_part(entry))
+      path = pathname.join(visit.path, pathname.last_part(entry))
       source = tree.source_of(entry)
-      if trees.is_git(source) {
+      if is_git(source) {
         kind = if tree.is_folder(source) { "folder" } else { "file" }
         fail refusal("the link {entry} can't be copied, since it leads to a .git {kind}")
       } else if tree.is_folder(source) {

@@ -1,6 +1,7 @@
 // Finds the files that the configuration's `keep` patterns protect.
 import glob
-import ./tree as trees { Listing, Tree }
+import ./tree { Listing, Tree }
+import ./pathname
 
 // By the real path of each kept file or link to one, the first pattern that keeps it.
 pub type Kept = Map<Text, Text>
@@ -37,7 +38,7 @@ fn matches(tree: Tree, listing: Listing, pattern: Str) -> List<Text> {
     for folder in folders {
       entries = listing.get(folder) else continue
       for entry in entries {
-        if glob.matches_wildcard(wildcard, trees.last_part(entry)) { found.push(entry) }
+        if glob.matches_wildcard(wildcard, pathname.last_part(entry)) { found.push(entry) }
       }
     }
   }

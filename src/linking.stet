@@ -3,7 +3,7 @@ import ./catalog { IconId }
 import ./pruning { Picture, Pruning }
 import ./removing { is_gone, stays_linked_from }
 import ./survey { Survey }
-import ./tree
+import ./pathname
 
 pub data Twin {
   id: IconId,
@@ -46,7 +46,7 @@ pub fn verdict(twins: [Twin], target: Size?, twin: Twin) -> Verdict {
   chosen = twins[target else return :keep(:all_optional(another.id))]
   if chosen.id == twin.id { return :keep(:chosen_target) }
   if twin.dependent is some(link) { return :keep(:has_dependent(chosen.id, link)) }
-  if tree.link_size(tree.relative_target(twin.path, chosen.path)) >= twin.size {
+  if pathname.link_size(pathname.relative_target(twin.path, chosen.path)) >= twin.size {
     return :keep(:too_small(chosen.id))
   }
 

@@ -162,7 +162,7 @@ fn write_pack(options: Options, folder: io.Folder, out: Path) {
   claim before print_or_fail(_) { output.create returned _ }
 
   var lines = List<Text>()
-  output.create(out, options.command.icons(), tree => {
+  output.create(out, options.command.icons(), writer => {
     // Unlike `Baseline.read`, this reports a folder that can't be listed before a bad
     // configuration.
     scan = Scan.read(folder)
@@ -171,7 +171,7 @@ fn write_pack(options: Options, folder: io.Folder, out: Path) {
     pack = packing.make(whole.survey)
     approved = audit.approve_pack(baseline.scan.tree, whole, pack.left_out)
     lines = report.of_pack(whole.survey, pack, is_done: true)
-    output.fill(edit tree, folder, baseline, approved, gallery)
+    output.fill(edit writer, folder, baseline, approved, gallery)
   })
 
   print_or_fail(lines)

@@ -37,7 +37,7 @@ pub fn create<E>(out: Path, icons: Path, add_all: fn(edit TreeWriter) -> List<Te
   var added: List<Text>? = none
   {
     if is_inside(out, icons) { fail Misplaced.inside }
-    save(out, tree => added = add_all(edit tree))
+    save(out, writer => added = add_all(edit writer))
   } catch e {
     if not io.exists(out) { fail e }
     is_ours =
@@ -62,7 +62,7 @@ fn save<E>(out: Path, add_all: fn(edit TreeWriter) fails E) {
     to == out and how.durable and not how.replace_target and not how.allow_empty_target
   }
 
-  file_trees.save_tree_with(out, options, tree => add_all(edit tree)) catch e {
+  file_trees.save_tree_with(out, options, writer => add_all(edit writer)) catch e {
     io.sync_parent(out) catch _ {}
     fail e
   }
@@ -77,7 +77,7 @@ fn has_just(out: Path, paths: [Text]) -> Bool {
 
 // Returns the paths that it added. `gallery` is the one that numbered the approved pictures.
 pub fn fill(
-  edit tree: TreeWriter,
+  edit writer: TreeWriter,
   icons: io.Folder,
   baseline: Baseline,
   approved: ApprovedPack,
@@ -93,12 +93,12 @@ pub fn fill(
 
   for path, source in approved.sources {
     if baseline.scan.tree.is_folder(source) {
-      tree.add_folder(path, file_details.metadata_of(icons.subfolder(source)).mode)
+      writer.add_folder(path, file_details.metadata_of(icons.subfolder(source)).mode)
       continue
     }
 
     file = icons.open(source)
-    tree.add_file(path, file_details.metadata_of(file).mode, add => {
+    writer.add_file(path, file_details.metadata_of(file).mode, add => {
       if approved.pictures.get(source) is some(picture) {
         contents = file.read_all()
         if gallery.find(contents) != picture { fail file.error(:changed) }

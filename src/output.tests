@@ -22,9 +22,9 @@ fn pack(meanwhile: fn() fails io.Error) {
   baseline = Baseline.read(icons, none)
   (whole, gallery) = disk.read_flat(icons, baseline)
   approved = audit.approve_pack(baseline.scan.tree, whole, packing.make(whole.survey).left_out)
-  create("out", "icons", tree => {
+  create("out", "icons", writer => {
     meanwhile()
-    fill(edit tree, icons, baseline, approved, gallery)
+    fill(edit writer, icons, baseline, approved, gallery)
   })
 }
 

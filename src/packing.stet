@@ -5,7 +5,7 @@ import ./pruning { Need, Pruning }
 import ./removing
 import ./search
 import ./survey { Survey }
-import ./tree
+import ./pathname
 
 // A stand-in answers a lookup that the icon used to. There's none if no lookup reached it.
 pub type Fate = left_out(stand_in: IconId?) | packed(Need) | kept(pattern: Text)
@@ -67,8 +67,8 @@ fn find_sets(survey: Survey) -> List<IconSet> {
   for id in survey.ids() {
     path = survey.path(id)
     for ending in endings {
-      if tree.last_part(path).strip_suffix(ending) is some(name) and names.has(name) {
-        sets.get_or_insert((copy name, copy tree.top_folder(path)), []).push(id)
+      if pathname.last_part(path).strip_suffix(ending) is some(name) and names.has(name) {
+        sets.get_or_insert((copy name, copy pathname.top_folder(path)), []).push(id)
       }
     }
   }

@@ -4,7 +4,7 @@ import ./linking { Obstacle }
 import ./pruning
 import ./removing { Hold }
 import ./survey { Survey }
-import ./tree
+import ./pathname
 
 // A stand-in answers a lookup that the removed icon used to. There's none if no lookup reached it.
 pub type Fate =
@@ -37,14 +37,14 @@ pub fn Plan.changes(self, survey: Survey) -> List<Change> {
     result[@removals.size + at] is :link(path, text)
       and path == survey.path(id)
       and @fates[id] is :linked(_, target)
-      and (not tree.never_climbs(survey.path(target))
-        or tree.named_by(tree.above(path), text) == survey.path(target).bytes)
+      and (not pathname.never_climbs(survey.path(target))
+        or pathname.named_by(pathname.above(path), text) == survey.path(target).bytes)
   }
 
   removals: List<Change> = @removals.map(id => :remove(survey.path(id)))
   links: List<Change> = @links.map(id => {
     :linked(_, target) = @fates[id] else panic("a link's fate names its target")
-    :link(survey.path(id), tree.relative_target(survey.path(id), survey.path(target)))
+    :link(survey.path(id), pathname.relative_target(survey.path(id), survey.path(target)))
   })
 
   removals + links
@@ -129,7 +129,7 @@ pub fn ranked(survey: Survey) -> List<IconId> {
     Worth {
       is_required: not survey.is_optional(id),
       generality: -depths[icon.place.theme],
-      brevity: -icon.path[tree.parent(icon.path).size..].count("-"),
+      brevity: -icon.path[pathname.parent(icon.path).size..].count("-"),
       plainness: -config.folders[icon.place.folder].scale,
       path: icon.path,
     }

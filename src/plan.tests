@@ -2,6 +2,7 @@ import ./audit
 import ./config { Config, Theme }
 import ./fixtures { after, survey_of, survey_world, three_themes }
 import ./model { World }
+import ./pathname
 
 fn steps(lines: [Text], config: Config = three_themes()) -> List<Text> {
   survey = survey_of(config, lines)
@@ -116,9 +117,9 @@ fn World.has_sound_links(self, start: World) -> Bool {
   @links.all((path, target) => {
     path.ends_with("@2")
       or @open(
-        tree.join(tree.parent(path), target),
-        optional.filter(theme => { theme != tree.top_folder(path) }),
-      ) is some(file) and (start.links.has(path) or not optional.has(tree.top_folder(file)))
+        pathname.join(pathname.parent(path), target),
+        optional.filter(theme => { theme != pathname.top_folder(path) }),
+      ) is some(file) and (start.links.has(path) or not optional.has(pathname.top_folder(file)))
   })
 }
 

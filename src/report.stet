@@ -6,7 +6,7 @@ import ./packing { Pack }
 import ./plan { Plan }
 import ./pruning { Picture }
 import ./survey { Survey }
-import ./tree
+import ./pathname
 
 // Shows the answer to a catalog's only lookup, and what's behind it.
 pub fn lookup(catalog: Catalog) -> List<Text> {
@@ -93,8 +93,8 @@ fn emptied(survey: Survey, plan: Plan) -> List<Text> {
 fn bytes_saved(survey: Survey, plan: Plan, id: IconId) -> Int {
   match plan.fates[id] {
     :removed(_) => survey.size(id)
-    :linked(_, target) =>
-      survey.size(id) - tree.link_size(tree.relative_target(survey.path(id), survey.path(target)))
+    :linked(_, target) => survey.size(id)
+      - pathname.link_size(pathname.relative_target(survey.path(id), survey.path(target)))
     :stays(_, _) | :kept(_) => 0
   }
 }

@@ -2,7 +2,8 @@
 import ./config { Config }
 import ./pruning { Picture }
 import ./search { Place }
-import ./tree as trees { Tree }
+import ./tree { Tree }
+import ./pathname
 
 // A file that hasn't been read is only known to be the same as itself.
 pub type Content = picture(Picture) | unread(file: Text)
@@ -25,7 +26,7 @@ pub fn Snapshot.open(self, config: Config, forms: [Text], place: Place) -> Conte
   real_folder = try @real_folders[place.theme][place.folder]
   for extension in config.extensions {
     name = "{forms[place.name]}.{extension}"
-    var file = trees.join(real_folder, name)
+    var file = pathname.join(real_folder, name)
     node = @tree.node(file) else continue
     if node is :link(_) {
       // The whole path is followed, since the links in its folders count toward the system's limit.

@@ -3,7 +3,7 @@
 import ./catalog { IconId }
 import ./plan { Plan }
 import ./survey { Survey }
-import ./tree
+import ./pathname
 
 // By the path of each icon that changes, the paths of its supports. No earlier change touches them.
 pub type Supports = Map<Text, List<Text>>
@@ -74,6 +74,6 @@ fn way_to(survey: Survey, id: IconId) -> List<Text> {
     (survey.tree.follow(path) catch _ { panic("the catalog has refused any bad link") }).visited
   })
 
-  parents = Set.of(passed.map(path => tree.parent(path)))
+  parents = Set.of(passed.map(path => pathname.parent(path)))
   passed.filter(path => not parents.has(path))
 }

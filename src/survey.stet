@@ -3,7 +3,8 @@ import ./catalog { Catalog, Icon, IconId }
 import ./config { Config }
 import ./keeping { Kept }
 import ./pruning { Picture }
-import ./tree { Tree, top_folder }
+import ./tree { Tree }
+import ./pathname
 
 // `pictures` and `dependents` have an entry for each of the catalog's icons.
 pub data Survey {
@@ -91,13 +92,15 @@ pub fn Survey.is_link(self, id: IconId) -> Bool { @catalog.icons[id].file != @pa
 
 pub fn Survey.is_kept(self, id: IconId) -> Bool { @kept.has(@path(id)) }
 
-pub fn Survey.is_optional(self, id: IconId) -> Bool { @config.is_optional(top_folder(@path(id))) }
+pub fn Survey.is_optional(self, id: IconId) -> Bool {
+  @config.is_optional(pathname.top_folder(@path(id)))
+}
 
 // The bytes that the icon itself takes up, which for a link is the length of its target.
 pub fn Survey.size(self, id: IconId) -> Size {
   match @tree.node(@path(id)) {
     some(:file(size)) => size
-    some(:link(target)) => tree.link_size(target)
+    some(:link(target)) => pathname.link_size(target)
     else => panic("an icon is a file or a link")
   }
 }

@@ -1,4 +1,5 @@
 import ./fixtures { chain, three_themes, tree_of }
+import ./pathname
 
 fn fault_of(link: Str, target: Str) -> LinkFault? {
   tree_of(["light/16/a.png", "contrast/16/a.png", "{link} -> {target}"])
@@ -39,12 +40,12 @@ test "a chain of 40 links is the longest that the system follows" {
 }
 
 test "a relative target is short, and leads to the file" {
-  expect relative_target("light/16/a.png", "light/16/b.png") == "b.png"
-  expect relative_target("light/16/a.png", "light/160/a.png") == "../160/a.png"
+  expect pathname.relative_target("light/16/a.png", "light/16/b.png") == "b.png"
+  expect pathname.relative_target("light/16/a.png", "light/160/a.png") == "../160/a.png"
 
   from = each("x", "a/x", "a/b/x", "a/bb/x", "c/b/x")
   to = each("y", "a/y", "a/b/y", "a/b/c/y")
-  expect tree_of([to, "{from} -> {relative_target(from, to)}"]).follow(from).end == to
+  expect tree_of([to, "{from} -> {pathname.relative_target(from, to)}"]).follow(from).end == to
 }
 
 test "what's named .git can be reached by a path, but is never given as part of the tree" {
