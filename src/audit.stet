@@ -80,7 +80,10 @@ pub fn rehearse(take tree: Tree, changes: [Change]) -> Tree {
 
 // What to write in a pack, and the picture that each icon among the sources has to have. Like
 // `Approved`, it can only be made here.
-pub type ApprovedPack { pub readonly sources: Sources, pub readonly pictures: Map<Text, Picture> }
+pub type ApprovedPack {
+  pub readonly sources: Sources,
+  pub readonly source_pictures: Map<Text, Picture>,
+}
 
 // The pack is compared with the real folder, links and all, so a slip in replacing those shows too.
 pub fn approve_pack(original: Tree, whole: Flat, left_out: [IconId]) -> ApprovedPack {
@@ -94,19 +97,19 @@ pub fn approve_pack(original: Tree, whole: Flat, left_out: [IconId]) -> Approved
 
   config = whole.survey.config
   gone = Set.of(left_out.map(id => whole.survey.path(id)))
-  var sources = copy whole.sources, pictures = Map<Text, Picture>()
+  var sources = copy whole.sources, packed_pictures = Map<Text, Picture>()
   sources.retain((path, _) => not gone.has(path))
   for path, source in sources {
-    if whole.pictures.get(source) is some(picture) { pictures[path] = picture }
+    if whole.source_pictures.get(source) is some(picture) { packed_pictures[path] = picture }
   }
 
   after = flat.copied(original, sources)
   answers.compare(
     config,
-    Snapshot.new(config, original, whole.pictures),
-    Snapshot.new(config, after, pictures),
+    Snapshot.new(config, original, whole.source_pictures),
+    Snapshot.new(config, after, packed_pictures),
   )
-  ApprovedPack { sources, pictures: whole.pictures }
+  ApprovedPack { sources, source_pictures: whole.source_pictures }
 }
 
 // `pictures` has the files of `after` that lookups try, numbered as the survey's are.

@@ -43,8 +43,8 @@ pub fn is_name(text: Str) -> Bool {
 }
 
 // Unknown fields are refused, since a misspelled "optional" would allow links into that theme.
-pub fn parse(source: [u8]) -> Config {
-  config = json.decode_strict<Config>(source) catch e { fail Invalid { message: "{e}" } }
+pub fn parse(text: [u8]) -> Config {
+  config = json.decode_strict<Config>(text) catch e { fail Invalid { message: "{e}" } }
   check_list("themes", config.themes.keys())
   check_list("names", config.names.map(name => "{name}"))
   check_list("sizes", config.sizes.map(size => "{size}"))

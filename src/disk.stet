@@ -58,7 +58,7 @@ pub fn read_pictures(
 // A pack copies the files that lookups don't try, too.
 pub fn check_readable(folder: io.Folder, scan: Scan, whole: Flat) {
   for (path, node) in scan.tree.entries() {
-    if node is :file(_) and not whole.pictures.has(path) { _ = folder.open(path) }
+    if node is :file(_) and not whole.source_pictures.has(path) { _ = folder.open(path) }
   }
 }
 

@@ -10,8 +10,8 @@ import ./pathname
 // what's in it.
 pub type Sources = Map<Text, Text>
 
-// `survey` is of the copy, and `pictures` goes by the real files that were read for it.
-pub data Flat { sources: Sources, pictures: Map<Text, Picture>, survey: Survey }
+// `survey` is of the copy, and `source_pictures` has the real files that were read for it.
+pub data Flat { sources: Sources, source_pictures: Map<Text, Picture>, survey: Survey }
 
 // Fails with `catalog.Unusable` if a plan would, or if something can't be copied.
 pub fn take_survey<E>(config: Config, tree: Tree, picture_in: fn(Str) -> Picture fails E) -> Flat {
@@ -21,12 +21,12 @@ pub fn take_survey<E>(config: Config, tree: Tree, picture_in: fn(Str) -> Picture
 
   catalog.check_usable(config, tree)
   sources = find_sources(tree)
-  var pictures = Map<Text, Picture>()
+  var source_pictures = Map<Text, Picture>()
   survey = survey.take_survey(config, copied(tree, sources), path => {
-    pictures.get_or_insert_by(sources[path], () => picture_in(sources[path]))
+    source_pictures.get_or_insert_by(sources[path], () => picture_in(sources[path]))
   })
 
-  Flat { sources, pictures, survey }
+  Flat { sources, source_pictures, survey }
 }
 
 // Returns the tree that copying these would make.
@@ -51,7 +51,7 @@ fn find_sources(tree: Tree) -> Sources {
     entries = listing.get(visit.source) else continue
     for entry in entries {
       path = pathname.join(visit.path, pathname.last_part(entry))
-      source = tree.source_of(entry)
+      source = tree.resolve(entry)
       if is_git(source) {
         kind = if tree.is_folder(source) { "folder" } else { "file" }
         fail refusal("the link {entry} can't be copied, since it leads to a .git {kind}")

@@ -33,7 +33,7 @@ fn matches(tree: Tree, listing: Listing, pattern: Str) -> List<Text> {
   for part in pattern.split('/') {
     // Only * is special to us, so the library's other two signs are escaped.
     wildcard = part.replace(`\`, `\\`).replace("?", `\?`)
-    folders = Set.of(found.map(path => tree.source_of(path)))
+    folders = Set.of(found.map(path => tree.resolve(path)))
     found.clear()
     for folder in folders {
       entries = listing.get(folder) else continue

@@ -23,7 +23,7 @@ pub type Obstacle =
   | has_dependent(twin: IconId, link: Text)  // links to links aren't made, so none can loop
   | too_small(twin: IconId)
 
-pub type Verdict = link_to(IconId) | keep(Obstacle)
+pub type Verdict = link_to(IconId) | stay(Obstacle)
 
 // Returns the twin that stays a file for the others to link to. The best choices come first in
 // `twins`, but one that's kept, or that links already lead to, has to stay a file anyway.
@@ -42,12 +42,12 @@ pub fn choose_target(twins: [Twin]) -> Size? {
 
 // `twin` is one of `twins`, and `target` is what `choose_target` gave for them.
 pub fn verdict(twins: [Twin], target: Size?, twin: Twin) -> Verdict {
-  another = twins.first_where(other => other.id != twin.id) else return :keep(:only_copy)
-  chosen = twins[target else return :keep(:all_optional(another.id))]
-  if chosen.id == twin.id { return :keep(:chosen_target) }
-  if twin.dependent is some(link) { return :keep(:has_dependent(chosen.id, link)) }
+  another = twins.first_where(other => other.id != twin.id) else return :stay(:only_copy)
+  chosen = twins[target else return :stay(:all_optional(another.id))]
+  if chosen.id == twin.id { return :stay(:chosen_target) }
+  if twin.dependent is some(link) { return :stay(:has_dependent(chosen.id, link)) }
   if pathname.link_size(pathname.relative_target(twin.path, chosen.path)) >= twin.size {
-    return :keep(:too_small(chosen.id))
+    return :stay(:too_small(chosen.id))
   }
 
   :link_to(chosen.id)
@@ -180,10 +180,10 @@ pub fn Groups.verdict(self, survey: Survey, pruned: Pruning, id: IconId) -> Verd
   proved require @is_true(survey, pruned.removals) and not pruned.removals.has(id)
   claim match result {
     :link_to(target) => may_link(survey, pruned.removals, id, target)
-    :keep(obstacle) => obstacle.is_true(survey, pruned.removals, id)
+    :stay(obstacle) => obstacle.is_true(survey, pruned.removals, id)
   }
 
-  if survey.is_link(id) { return :keep(:already_a_link) }
+  if survey.is_link(id) { return :stay(:already_a_link) }
   picture = survey.pictures[id]
   verdict(@twins[picture], @targets[picture], twin_of(survey, pruned, id))
 }

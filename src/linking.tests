@@ -14,16 +14,16 @@ fn verdicts(twins: [Twin]) -> List<Verdict> {
 }
 
 test "twins link to the first that isn't optional" {
-  expect verdicts([twin(5, "light/a")]) == [:keep(:only_copy)]
+  expect verdicts([twin(5, "light/a")]) == [:stay(:only_copy)]
   expect verdicts([twin(5, "contrast/a"), twin(6, "light/a"), twin(7, "dark/a")])
-    == [:link_to(6), :keep(:chosen_target), :link_to(6)]
+    == [:link_to(6), :stay(:chosen_target), :link_to(6)]
   expect verdicts([twin(5, "contrast/a"), twin(6, "contrast/b")])
-    == [:keep(:all_optional(6)), :keep(:all_optional(5))]
+    == [:stay(:all_optional(6)), :stay(:all_optional(5))]
 }
 
 test "a file that a link leads to stays a file, and is the preferred target" {
   twins = [twin(5, "light/a"), twin(6, "dark/a", dependent: "x"), twin(7, "dark/b", dependent: "y")]
-  expect verdicts(twins) == [:link_to(6), :keep(:chosen_target), :keep(:has_dependent(6, "y"))]
+  expect verdicts(twins) == [:link_to(6), :stay(:chosen_target), :stay(:has_dependent(6, "y"))]
 }
 
 test "a kept file is preferred even to that, unless it's optional" {
@@ -36,6 +36,6 @@ test "a kept file is preferred even to that, unless it's optional" {
 
 test "a link is only made if it's smaller than the file" {
   // The link would hold ../light/a, which has 10 bytes.
-  expect verdicts([twin(5, "light/a", 10), twin(6, "dark/a", 10)])[1] == :keep(:too_small(5))
+  expect verdicts([twin(5, "light/a", 10), twin(6, "dark/a", 10)])[1] == :stay(:too_small(5))
   expect verdicts([twin(5, "light/a", 11), twin(6, "dark/a", 11)])[1] == :link_to(5)
 }

@@ -99,7 +99,7 @@ pub fn fill(
 
     file = icons.open(source)
     writer.add_file(path, file_details.metadata_of(file).mode, add => {
-      if approved.pictures.get(source) is some(picture) {
+      if approved.source_pictures.get(source) is some(picture) {
         contents = file.read_all()
         if gallery.find(contents) != picture { fail file.error(:changed) }
         add(contents)

@@ -106,7 +106,7 @@ pub fn make(survey: Survey) -> Plan {
     if survey.kept.get(survey.path(id)) is some(pattern) { return :kept(pattern) }
     match groups.verdict(survey, pruned, id) {
       :link_to(target) => :linked(removing.hold(survey, pruned, id), target)
-      :keep(obstacle) => :stays(removing.hold(survey, pruned, id), obstacle)
+      :stay(obstacle) => :stays(removing.hold(survey, pruned, id), obstacle)
     }
   })
 

@@ -179,7 +179,7 @@ pub fn Pruning.need(self, icons: [IconId]) -> Need? {
 
   var first: Need? = none
   for at, icon in icons {
-    invariant first is not none or every done in icons[..at] { @can_spare(done, going) }
+    invariant first is not none or every done in icons[..at] { @can_do_without(done, going) }
 
     first = @earlier_need(icon, going, first) else first
   }
@@ -188,7 +188,7 @@ pub fn Pruning.need(self, icons: [IconId]) -> Need? {
 }
 
 // Each search that uses the icon would show the same picture if all of `going` went.
-spec fn Pruning.can_spare(self, icon: IconId, going: Set<IconId>) -> Bool {
+spec fn Pruning.can_do_without(self, icon: IconId, going: Set<IconId>) -> Bool {
   every search in @searches {
     if first_left(search, @removals) == icon {
       picture(@pictures, first_left(search, @removals + going.keys())) == picture(@pictures, icon)
@@ -201,7 +201,7 @@ spec fn Pruning.can_spare(self, icon: IconId, going: Set<IconId>) -> Bool {
 fn Pruning.earlier_need(self, icon: IconId, going: Set<IconId>, known: Need?) -> Need? {
   proved require going.has(icon)
   claim if result is some(need) { need.is_true(@searches, @pictures, @removals, going.keys()) }
-  claim if result is none and known is none { @can_spare(icon, going) }
+  claim if result is none and known is none { @can_do_without(icon, going) }
 
   for search in @tried_by[icon] {
     if known is some(need) and need.search < search { return none }

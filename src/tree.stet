@@ -99,7 +99,7 @@ pub fn Tree.destination(self, path: Str) -> Text? {
 }
 
 // Returns a real path as it is, or what it leads to if it's a link.
-pub fn Tree.source_of(self, entry: Str) -> Text {
+pub fn Tree.resolve(self, entry: Str) -> Text {
   if @nodes.get(entry) is not some(:link(_)) { return entry }
   @destination(entry) else panic("every link has been checked")
 }
@@ -119,11 +119,11 @@ pub fn Tree.listing(self) -> Listing {
 pub fn Tree.files_in(self, listing: Listing, take paths: List<Text>) -> List<Text> {
   var waiting = paths, files = List<Text>(), entered = Set<Text>()
   while waiting.pop() is some(path) {
-    source = @source_of(path)
-    if not @is_folder(source) {
-      if @has(source) { files.push(path) }
-    } else if not entered.has(source) and listing.get(source) is some(entries) {
-      entered.add(source)  // A link may lead back to a folder above it.
+    real = @resolve(path)
+    if not @is_folder(real) {
+      if @has(real) { files.push(path) }
+    } else if not entered.has(real) and listing.get(real) is some(entries) {
+      entered.add(real)  // A link may lead back to a folder above it.
       for entry in entries { waiting.push(entry) }
     }
   }
