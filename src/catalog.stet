@@ -200,10 +200,10 @@ fn Finder.find(edit self, config: Config, tree: Tree, name: Str, place: Place) -
 }
 
 fn file_behind(tree: Tree, path: Str) -> Text {
-  trail = tree.follow(path) catch _ { panic("every link has been checked") }
-  if tree.node(trail.end) is not some(:file(_)) {
+  file = tree.resolve(path)
+  if tree.node(file) is not some(:file(_)) {
     fail Unusable { problems: ["{path} is named like an icon, but isn't a regular file"] }
   }
 
-  trail.end
+  file
 }

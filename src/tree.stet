@@ -47,7 +47,8 @@ pub fn Tree.remove(edit self, path: Str) { _ = @nodes.swap_remove(path) }
 pub fn Tree.node(self, path: Str) -> read Node? {
   from self
 
-  if is_git(path) { none } else { @nodes.get(path) }
+  node = try @nodes.get(path)
+  if is_git(path) { none } else { node }
 }
 
 pub fn Tree.has(self, path: Str) -> Bool { @node(path) is not none }
