@@ -36,21 +36,22 @@
 - Names are compared exactly, so Brush.png isn't found as brush.
 - Each theme needs a real folder, and not a link. A listed size folder may be missing.
 - iconslim.json isn't read if it's a link, unless `--config` names it.
-- Whatever is named .git is skipped. `why` says that there's no such file, and a link into it is said
-  to dangle. No pattern keeps it, what's below it or a link to it, and a pack is refused for such a
-  link. A link that's itself named .git may lead out of the icon folder, or nowhere. If it leads to
-  something inside, it's followed, and rule 2 holds for it.
+- Whatever is named .git is skipped. `why` says that there's no such file, and a link into it is
+  said to dangle. No pattern keeps it, what's below it or a link to it, and a pack is refused for
+  such a link. A link that's itself named .git may lead out of the icon folder, or nowhere. If it
+  leads to something inside, it's followed, and rule 2 holds for it.
 
 ### Links
-- Bad links are listed before any pattern is matched, and nothing is planned until they're mended.
-  A link is also bad if it's absolute or leaves the icon folder, and so is a listed folder whose path
+- Bad links are listed before any pattern is matched, and nothing is planned until they're mended. A
+  link is also bad if it's absolute or leaves the icon folder, and so is a listed folder whose path
   leads through links into another theme that's optional. An existing link that stays inside its own
   optional theme is accepted.
 - An existing link may be removed, but is never rewritten. While it stays, all that it leads to or
   through stays as it is. Links to folders are followed.
 - A new link is relative, and is only made if it's smaller than the file that it replaces. It leads
   straight to an icon that's a regular file, and never to one in an optional theme, even from beside
-  it. Nor does it lead to a file that no lookup tries, even if that's kept or an old link leads there.
+  it. Nor does it lead to a file that no lookup tries, even if that's kept or an old link leads
+  there.
 - A path that needs more than 40 links leads nowhere, as on Linux. If an icon's link, new or old, is
   the 41st after those in its folder's path, `plan` and `apply` refuse with 1, even if there's
   nothing to slim. `why` and `lookup` answer as if it worked, and a pack is only refused if it would
@@ -58,9 +59,9 @@
 
 ### Plans
 - A file that no listed lookup tries is left alone. One that lookups try but never reach is removed.
-- Where either of two copies or sets could stay, the one that does is in a theme that isn't optional,
-  then nearer the base theme, then shorter in name, then at a lower scale. As a target for new links,
-  a kept icon comes first, and then one that links already lead to.
+- Where either of two copies or sets could stay, the one that does is in a theme that isn't
+  optional, then nearer the base theme, then shorter in name, then at a lower scale. As a target for
+  new links, a kept icon comes first, and then one that links already lead to.
 - The preview names an untried file once, by its real path, if it has a listed extension and is in a
   theme, or links to folders lead to it from one, whether or not those are listed. It doesn't name
   those links, even if they're named like icons, or a file that lookups try through a link, which is
@@ -80,8 +81,8 @@
 ### Kept files
 - A pattern is compared with whole names, and `*` matches a leading dot too. So one that's empty, or
   has a part that's empty, . or .., keeps no file.
-- Any file or link to one will do for a pattern, even if it isn't an icon or an earlier pattern keeps
-  it too. Empty folders won't.
+- Any file or link to one will do for a pattern, even if it isn't an icon or an earlier pattern
+  keeps it too. Empty folders won't.
 - A kept link doesn't make the file that it leads to a kept one, so that may be a surprising
   survivor, or be left out of a pack. Likewise, with dark/512 linked to light/512, `dark/512` keeps
   the real files from `apply`, but a pack may leave out light's copies.
@@ -100,8 +101,8 @@
   `plan --pack` and `why --pack`, though `why` doesn't open the files that aren't icons. Only `pack`
   notices a name like its own temporary folder's, which can't be copied either.
 - `pack` stops if its configuration, or any file that it scanned, is edited or removed before the
-  copying ends. For all but the packed icons, an edit that keeps the size and time isn't noticed. New
-  files are ignored.
+  copying ends. For all but the packed icons, an edit that keeps the size and time isn't noticed.
+  New files are ignored.
 - A failure leaves no OUT, unless only the printing failed. So if OUT is complete and the disk then
   fails to confirm its name, `pack` warns and succeeds.
 - A killed run's temporary folder is cleared away even if OUT exists by then. While one `pack` runs,
